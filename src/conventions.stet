@@ -1,0 +1,102 @@
+// What the apprentice has learned. It's never stored, but always worked out from the tablets that
+// she has read, so the conventions of any earlier day come from the tablets before that day.
+import ./language { Word }
+import ./signs { Role, Sign, Value }
+
+pub const words_to_adopt = 2
+pub const words_to_shrink = 3
+
+// A sign pressed into the clay, and how the scribe said to read it there, if they said.
+pub data Mark { sign: Sign, lesson: Role? = none }
+
+// The word that was read, and the value that each mark had in it.
+pub data Reading { word: Word, values: List<Value> }
+
+pub data Tablet { marks: List<Mark>, reading: Reading }
+
+pub fn Tablet.shows(self, value: Value) -> Bool { @reading.values.has(value) }
+
+// The different words in which a value has worked, oldest first.
+pub fn words_using(past: [Tablet], value: Value) -> List<Word> {
+  claim every word in result {
+    any tablet in past {
+      tablet.reading.word == word and tablet.reading.values.has(value)
+    }
+  }
+
+  claim every tablet in past {
+    if tablet.reading.values.has(value) { result.has(tablet.reading.word) }
+  }
+
+  claim every i in 0..result.size {
+    every j in 0..i { result[i] != result[j] }
+  }
+
+  var words = List<Word>()
+  for tablet in past {
+    if tablet.shows(value) { words.push_unique(tablet.reading.word) }
+  }
+
+  words
+}
+
+spec fn worked_in_two_words(past: [Tablet], value: Value) -> Bool {
+  any a in past {
+    any b in past {
+      a.reading.values.has(value)
+        and b.reading.values.has(value)
+        and a.reading.word != b.reading.word
+    }
+  }
+}
+
+spec fn worked_in_three_words(past: [Tablet], value: Value) -> Bool {
+  any a in past {
+    any b in past {
+      any c in past {
+        a.reading.values.has(value)
+          and b.reading.values.has(value)
+          and c.reading.values.has(value)
+          and a.reading.word != b.reading.word
+          and a.reading.word != c.reading.word
+          and b.reading.word != c.reading.word
+      }
+    }
+  }
+}
+
+// Whether the sign has shrunk to its first sound.
+pub fn is_letter(past: [Tablet], sign: Sign) -> Bool {
+  claim result == worked_in_three_words(past, Value { sign, role: :first_sound })
+
+  words_using(past, Value { sign, role: :first_sound }).size >= words_to_shrink
+}
+
+pub fn is_adopted(past: [Tablet], value: Value) -> Bool {
+  claim result == worked_in_two_words(past, value)
+
+  words_using(past, value).size >= words_to_adopt
+}
+
+// Whether she can read a sign with this value when she's given no lesson. A letter has lost all its
+// other values, even its picture.
+pub fn knows(past: [Tablet], value: Value) -> Bool {
+  claim result == is_known(past, value)
+
+  if is_letter(past, value.sign) { return value.role == :first_sound }
+  value.role == :picture or is_adopted(past, value)
+}
+
+pub spec fn is_known(past: [Tablet], value: Value) -> Bool {
+  if worked_in_three_words(past, Value { sign: value.sign, role: :first_sound }) {
+    value.role == :first_sound
+  } else {
+    value.role == :picture or worked_in_two_words(past, value)
+  }
+}
+
+pub proof fn a_letter_stays_a_letter(past: [Tablet], later: [Tablet], sign: Sign) {
+  claim if is_letter(past, sign) {
+    worked_in_three_words(past + later, Value { sign, role: :first_sound })
+  }
+}
