@@ -1,0 +1,99 @@
+import ./helpers { marks, taught }
+import ./signs { Sign }
+
+fn heard(past: [Tablet], text: Str) -> Text {
+  match read_aloud(past, marks(text)) {
+    :understood(reading) => reading.word.name
+    :torn(words) => words.map(word => word.name).join(" or ")
+    :puzzled(values) => "{values.map(value => value.lesson()).join(" ")}?"
+  }
+}
+
+expect heard([], "ox") == "ox"
+expect heard([], "fish star") == "fish=picture star=picture?"
+expect heard([], "fish=ka star") == "fish=ka star=picture?"
+expect heard([], "fish=ka star=ni") == "kani"
+expect heard([], "woman=ma barley=s") == "promise"
+expect heard([], "") == "?"
+
+test "a hint at the end picks between words that sound alike" {
+  expect heard([], "fish=ka") == "fish or debt"
+  expect heard([], "fish=ka jar=hint") == "debt"
+  expect heard([], "fish=ka boat=hint") == "fish"
+  expect heard([], "fish=ka ox=hint") == "fish=ka ox=hint?"
+  expect heard([], "jar=hint fish=ka") == "jar=hint fish=ka?"
+}
+
+test "an adopted use needs no lesson, but a lone picture is still a picture" {
+  past = taught("fish=ka star=ni jar=hint", 2)
+  expect heard(past, "fish star") == "kani"
+  expect heard(past, "fish jar") == "debt"
+  expect heard(past, "fish") == "fish"
+}
+
+test "a sign with two sounds can leave her torn, until a lesson settles it" {
+  past = taught("woman=ma mouth=sa mouth=s", 2)
+  expect heard(past, "woman mouth") == "promise or porridge"
+  expect heard(past, "woman mouth=s") == "promise"
+}
+
+test "a letter has its old values only by a lesson" {
+  past = taught("fish=k", 3) + taught("fish=ka star=ni", 2)
+  expect heard(past, "fish") == "fish=k?"
+  expect heard(past, "fish star") == "fish=k star=ni?"
+  expect heard(past, "fish=ka star") == "kani"
+  expect heard(past, "fish=picture") == "fish"
+}
+
+// Tries every role for every mark, and lists the words that come out.
+fn model_words(past: [Tablet], written: [Mark]) -> List<Word> {
+  var attempts: List<List<Value>> = [[]]
+  for mark in written {
+    values = Role.all
+      .map(role => Value { sign: mark.sign, role })
+      .filter(value => if mark.lesson is none {
+        knows(past, value)
+      } else {
+        mark.lesson == value.role
+      })
+
+    attempts = attempts.flat_map(start => values.map(value => start + [value]))
+  }
+
+  for values in attempts {
+    if values is [only] and only.role == :picture { return [only.sign.word] }
+  }
+
+  Word.all.filter(word => attempts.any(values => model_says(values, word)))
+}
+
+fn model_says(values: [Value], word: Word) -> Bool {
+  var spoken = ""
+  for at, value in values {
+    match value.role {
+      :picture => return false
+      :whole_sound => spoken.add(value.sign.word.sounds)
+      :first_sound => spoken.add(value.sign.word.sounds[..1])
+      :hint => if at != values.size - 1 or value.sign.word.kind != word.kind { return false }
+    }
+  }
+
+  spoken == word.sounds
+}
+
+test "every short tablet reads as a plain model says" {
+  past = taught("fish=ka fish=k woman=ma woman=hint mouth=sa mouth=s jar=tu jar=t jar=hint", 2)
+    + taught("star=ni star=hint", 2)
+    + taught("ox=a", 3)
+  choices = marks("fish woman mouth jar star ox hand hand=ku star=n ox=picture boat=hint")
+  written = List.filled_by(each(1..=3), _ => choices[each(0..choices.size)])
+  expected = model_words(past, written)
+  match read_aloud(past, written) {
+    :understood(reading) => {
+      expect expected == [reading.word]
+      expect model_says(reading.values, reading.word) or written.size == 1
+    }
+    :torn(words) => expect words == expected and words.size > 1
+    :puzzled(_) => expect expected.is_empty()
+  }
+}
