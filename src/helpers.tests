@@ -1,17 +1,12 @@
+import ./commands
 import ./conventions { Mark, Reading, Tablet }
 import ./game { Game }
 import ./language { Word }
-import ./signs { Role, Sign, Value }
+import ./signs { Value }
 
 // Makes marks from text such as "fish=ka star".
 pub fn marks(text: Str) -> List<Mark> {
-  text.words().map(typed => {
-    (name, told) = typed.cut('=')
-    sign = Sign.from_name(name) else panic("no such sign")
-    lesson = Role.all.first_where(role => Value { sign, role }.lesson() == typed)
-    if (told is none) != (lesson is none) { panic("no such lesson") }
-    Mark { sign, lesson }
-  })
+  commands.parse_marks(text.words().list()) catch _ { panic("those aren't marks") }
 }
 
 // A past in which each of these lessons has worked in this many different words.

@@ -1,0 +1,19 @@
+expect parse("  Write FISH=ka\tstar ")
+  == Command.write([Mark { sign: :fish, lesson: :whole_sound }, Mark { sign: :star }])
+
+expect parse("fish=k star") == parse("write fish=k star")
+expect parse("") == Command.look
+expect parse("write") fails :usage(_)
+expect parse("write cat") fails :unknown_sign("cat")
+expect parse("write =") fails :unknown_sign("")
+expect parse("dance") fails :unknown_command("dance")
+
+test "a lesson can only give a sign one of its own values" {
+  told = each("a", "ni", "kaa", "", "ka=k")
+  expect parse("write fish={told}") fails :unknown_value(:fish, _)
+}
+
+test "every lesson reads back" {
+  value = Value { sign: each(Sign.all), role: each(Role.all) }
+  expect parse(value.lesson()) == Command.write([Mark { sign: value.sign, lesson: value.role }])
+}
