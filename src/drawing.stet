@@ -2,7 +2,7 @@
 import unicode
 import ./conventions { Tablet }
 import ./shapes { Shape, shape_after }
-import ./signs { Value }
+import ./signs { Sign, Value }
 
 const signs_per_row = 10
 
@@ -24,6 +24,18 @@ pub fn strip(figures: [Figure]) -> Text {
   side_by_side(figures).map(row => "{"    {row}".trim_end()}\n").join("")
 }
 
+// A letter's three stages.
+pub fn life_of(sign: Sign) -> Text {
+  arrow = Figure { shape: ["  ", "->", "  "], caption: "" }
+  strip([
+    Figure { shape: shapes.picture(sign), caption: sign.word.sounds },
+    arrow,
+    Figure { shape: shapes.worn(sign), caption: "" },
+    arrow,
+    Figure { shape: shapes.letter_shape(sign), caption: sign.first_sound() },
+  ])
+}
+
 fn on_clay(figures: [Figure]) -> Text {
   rows = side_by_side(figures)
   edge = "-".repeat(rows[0].char_count() + 2)
@@ -43,5 +55,10 @@ fn caption(value: Value) -> Text {
 pub fn tablet(past: [Tablet], values: [Value]) -> Text {
   figures =
     values.map(value => Figure { shape: shape_after(past, value.sign), caption: caption(value) })
+  figures.chunks(signs_per_row).map(row => on_clay(row)).join("")
+}
+
+pub fn unread_tablet(past: [Tablet], signs: [Sign]) -> Text {
+  figures = signs.map(sign => Figure { shape: shape_after(past, sign), caption: "?" })
   figures.chunks(signs_per_row).map(row => on_clay(row)).join("")
 }

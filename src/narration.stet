@@ -1,0 +1,153 @@
+// Tells the player what happens in the yard.
+import ./apprentice { Outcome }
+import ./conventions {
+  Mark, Tablet, is_adopted, is_letter, words_to_adopt, words_to_shrink, words_using,
+}
+import ./customers { Customer, customers }
+import ./drawing { Figure }
+import ./game { Game }
+import ./language { Word }
+import ./prose { listing, paragraph }
+import ./shapes
+import ./signs { Sign, Value }
+
+pub fn opening() -> Text {
+  "THE FIRST SCRIBE\n\n"
+    + paragraph(
+      "Nobody has ever written anything. You have wet clay, a cut reed, five pictures, and an "
+        + "apprentice named Nisaba, who will read aloud whatever you make. Type help at any time."
+    )
+    + "\n"
+}
+
+// A word with its meaning, such as `"ka" (debt)`.
+pub fn glossed(word: Word) -> Text {
+  if word.is_name() { "the name {word.meaning()}" } else { "\"{word.sounds}\" ({word.name})" }
+}
+
+pub fn pictures(signs: [Sign]) -> Text {
+  drawing.strip(signs.map(sign => Figure {
+    shape: shapes.picture(sign),
+    caption: "{sign.name} \"{sign.word.sounds}\"",
+  }))
+}
+
+fn palette(game: Game) -> Text {
+  (letters, others) = (
+    game.signs().filter(sign => is_letter(game.past(), sign)),
+    game.signs().filter(sign => not is_letter(game.past(), sign)),
+  )
+  var text = ""
+  if not others.is_empty() {
+    entries = others.map(sign => "{sign.name}={sign.word.sounds}")
+    text.add(paragraph("Pictures: {entries.join(" ")}", "  "))
+  }
+
+  if not letters.is_empty() {
+    entries = letters.map(sign => "{sign.name}={sign.first_sound()}")
+    text.add(paragraph("Letters: {entries.join(" ")}", "  "))
+  }
+
+  text
+}
+
+pub fn request(game: Game, customer: Customer) -> Text {
+  word = customer.wants
+  condition = if customer.needs_letters { ", in letters alone" } else { "" }
+  var text = "--- Customer {game.served() + 1} of {customers.size}: {customer.who} ---\n"
+  text.add(paragraph(customer.request))
+  text.add("\n  Write {glossed(word)}{condition}. Its kind is {word.kind.name}.\n{palette(game)}")
+  if customer.tip is some(tip) { text.add("\n{paragraph(tip)}") }
+  text
+}
+
+// What the apprentice says on seeing a tablet.
+pub fn speech(outcome: Outcome) -> Text {
+  match outcome {
+    :understood(reading) => {
+      parts = reading.values.filter(value => value.role != :hint).map(value => value.sounds())
+      slowly = if parts.size > 1 { "{parts.join("-")}... " } else { "" }
+      word = reading.word
+      if word.is_name() {
+        "\"{slowly}{word.meaning()}!\""
+      } else {
+        "\"{slowly}{word.sounds}!\" ({word.name})"
+      }
+    }
+    :torn(words) => "\"Is it {listing(words.map(word => word.meaning()), "or")}? I can't tell.\""
+    :puzzled(attempt) => {
+      parts = attempt.map(value => match value.role {
+        :picture => "a picture of the {value.sign.name}"
+        :whole_sound | :first_sound => "{value.sounds()}"
+        :hint => "something about {value.sign.word.kind.name}"
+      })
+
+      "\"{parts.join("... ")}... That's no word that I know.\""
+    }
+  }
+}
+
+// Shows a tablet, and the apprentice reading it.
+pub fn reading_scene(past: [Tablet], marks: [Mark], outcome: Outcome) -> Text {
+  clay = match outcome {
+    :understood(reading) => drawing.tablet(past, reading.values)
+    :puzzled(attempt) => drawing.tablet(past, attempt)
+    :torn(_) => drawing.unread_tablet(past, marks.map(mark => mark.sign))
+  }
+
+  clay + paragraph("Nisaba reads: {speech(outcome)}")
+}
+
+// What to try after a tablet wasn't read as it was meant.
+pub fn remedy(outcome: Outcome, meant: Word) -> Text {
+  advice = match outcome {
+    :torn(words) if words.all(word => word.sounds == meant.sounds) =>
+      "A hint of the kind {meant.kind.name} would settle it, as the last sign."
+    :torn(_) => "A lesson can tell her which value a sign has here."
+    :puzzled(attempt) if attempt.any(value => value.role == :picture) =>
+      "She takes a sign for a picture until she has a lesson in it, or has adopted another use."
+    :puzzled(attempt) if attempt.any(value => value.role == :hint) =>
+      "It should say {glossed(meant)}, and any hint goes last, of the kind {meant.kind.name}."
+    :puzzled(_) | :understood(_) => "It should say {glossed(meant)}."
+  }
+
+  paragraph("You smooth the clay over. {advice}")
+}
+
+fn wearing_down(sign: Sign) -> Text {
+  drawing.life_of(sign) + paragraph(
+    "The {sign.name} has worn down into a letter! From today, {shapes.letter(sign)} says "
+      + "\"{sign.first_sound()}\" and nothing else. You still type it as {sign.name}."
+  )
+}
+
+// What the apprentice took from the newest tablet.
+pub fn learning(past: [Tablet]) -> Text {
+  before = past[..past.size - 1]
+  var notes = "", letters = ""
+  for value in Set.of(past[past.size - 1].reading.values) {
+    count = words_using(past, value).size
+    is_news = count > words_using(before, value).size
+    if not is_news or value.role == :picture or is_letter(before, value.sign) { continue }
+
+    if value.role == :first_sound and count == words_to_shrink {
+      letters.add("\n{wearing_down(value.sign)}")
+    } else if count == words_to_adopt {
+      hurry = if value.role == :first_sound { " It's wearing down." } else { "" }
+      notes.add("  * She adopts {value.lesson()}: it needs no lesson now.{hurry}\n")
+    } else if not is_adopted(past, value) {
+      notes.add("  . She notices {value.lesson()}. One more word, and she'll adopt it.\n")
+    }
+  }
+
+  notes + letters
+}
+
+pub fn farewell(customer: Customer) -> Text {
+  var text = paragraph(customer.thanks)
+  if not customer.new_signs.is_empty() {
+    text.add("You can now draw:\n{pictures(customer.new_signs)}")
+  }
+
+  text
+}
