@@ -2,7 +2,7 @@ import ./helpers { game_after, marks, walkthrough }
 import ./language
 
 test "the walkthrough serves everyone, and leaves a letter for each sound" {
-  var game = game_after(walkthrough.size)
+  var game = game_after(walkthrough().size)
   expect game.customer() is none and game.signs() == Sign.all
   letters = Sign.all.filter(sign => is_letter(game.past(), sign))
   expect letters.map(sign => sign.first_sound()).join("") == language.sounds

@@ -17,34 +17,14 @@ pub fn taught(lessons: Str, times: Size) -> List<Tablet> {
 }
 
 // A tablet for each customer in turn.
-pub const walkthrough: List<Text> = [
-  "ox",
-  "fish=ka star=ni",
-  "woman=ma star=ni",
-  "fish=ka jar=hint",
-  "jar=tu star man=hint",
-  "woman=ma barley=s",
-  "barley=s star fish",
-  "ox=a barley fish",
-  "arrow=t ox=a barley",
-  "arrow=t ox tree=l woman",
-  "house=b ox tree=l ox arrow",
-  "house=b owl=u tree ox arrow",
-  "owl=u barley house ox fish=k",
-  "fish=k tree owl water=m",
-  "water=m eye=i barley fish",
-  "arrow eye=i water house ox",
-  "tree eye barley ox snake=n mouth=hint",
-  "snake=n owl barley fish eye",
-  "ox snake arrow eye fish",
-  "barley fish owl tree water eye house ox snake arrow",
-  "snake eye barley ox house ox",
-]
+const walkthrough_file: [u8] = embed "../test/walkthrough.txt"
+
+pub fn walkthrough() -> List<Text> { walkthrough_file.utf8_lossy().lines().map(line => "{line}") }
 
 // The game once the walkthrough has served this many customers.
 pub fn game_after(served: Size) -> Game {
   var game = Game.new()
-  for tablet in walkthrough[..served] {
+  for tablet in walkthrough()[..served] {
     is_served = game.serve(marks(tablet)) catch _ { false }
     if not is_served { panic("the walkthrough doesn't work") }
   }

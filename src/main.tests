@@ -1,5 +1,5 @@
 // These tests run the real main on a simulated machine.
-import server/scenarios { run_command }
+import server/scenarios { becomes_true, run_command, start_command }
 
 fn with_program(scene: fn()) { scenarios.run(main, autostart: false, scene) }
 
@@ -14,5 +14,24 @@ test "it takes no arguments" with scenarios {
   with_program(() => {
     expect run_command("--help").stdout.contains("usage")
     expect run_command("extra").exit_code == 2
+  })
+}
+
+test "on a terminal, it answers a line before it reads the next" with scenarios {
+  with_program(() => {
+    player = start_command("", has_terminal: true)
+    expect becomes_true(1s, () => player.terminal_output().contains("Customer 1 of 21"))
+    player.type_text("write ox\n")
+    expect becomes_true(1s, () => player.terminal_output().contains("Customer 2 of 21"))
+    expect not player.terminal_output().contains("> write ox")
+    player.type_text("quit\n")
+    expect player.wait_for_exit(1s) == 0
+  })
+}
+
+test "a line that isn't text is just a slip" with scenarios {
+  with_program(() => {
+    run = run_command("", input: concat([[0xff, 0x1b], "\r\nox"]))
+    expect run.exit_code == 0 and run.stdout.contains("Customer 2 of 21")
   })
 }

@@ -2,5 +2,6 @@
 # Plays the built program, $PROGRAM. It runs in an empty folder.
 set -eu
 
-echo words | "$PROGRAM" > out
-grep -q 'ka:debt' out
+"$PROGRAM" < "$(dirname "$0")/walkthrough.txt" > out
+test "$(grep -c 'It goes on the shelf' out)" = 21
+test "$(grep -c 'has worn down into a letter' out)" = 10

@@ -1,0 +1,34 @@
+import ./helpers { game_after }
+
+// The answer to a line after this many customers, with its lines joined by spaces.
+fn answer(served: Size, line: Str) -> Text {
+  var game = game_after(served)
+  respond(edit game, line).text.words().list().join(" ")
+}
+
+test "a tablet that works is shelved, and the next customer comes" {
+  text = answer(1, "write fish=ka star=ni")
+  expect text.contains(`Nisaba reads: "ka-ni... Kani!" It goes on the shelf as tablet 2.`)
+  expect text.contains("You can now draw:") and text.contains("Customer 3 of 21")
+}
+
+test "a tablet that fails says why" {
+  expect answer(1, "fish star").contains("She takes a sign for a picture")
+  expect answer(1, "star=ni fish=ka")
+    .ends_with(`(sneeze) You smooth the clay over. It should say the name Kani.`)
+  expect answer(3, "fish=ka").contains("A hint of the kind goods would settle it")
+  expect answer(3, "fish=ka ox=hint").contains("any hint goes last, of the kind goods")
+}
+
+test "a slip is explained" {
+  expect answer(0, "write ka") == `Signs go by their English names. For "ka", type fish=ka.`
+  expect answer(0, "fish=a").ends_with("Try fish=picture, fish=ka, fish=k or fish=hint.")
+  expect answer(0, "moon") == "You haven't learned to draw the moon yet."
+  expect answer(1, "fish=k ox=a star=ni").contains("fish=k, ox=a and star=ni are all new to me")
+}
+
+test "any line gets whole lines in answer, with no control characters" (line: Text) {
+  var game = Game.new()
+  text = respond(edit game, each(line, "write {line}", "fish={line}")).text
+  expect text.ends_with("\n") and text.chars.all(c => c == '\n' or not c.is_unsafe_to_print())
+}
