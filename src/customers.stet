@@ -9,6 +9,7 @@ pub data Customer {
   request: Text,
   thanks: Text,
   tip: Text? = none,
+  example: Text? = none,       // A command that goes with the tip.
   new_signs: List<Sign> = [],  // The scribe gains these once the customer is served.
   needs_letters: Bool = false,
 }
@@ -20,7 +21,8 @@ pub const customers: List<Customer> = [
     who: "the herder",
     wants: :ox,
     request: "A herder is lending his ox to his brother, and he knows his brother. He wants it in clay.",
-    tip: "An ox can be drawn. Type: write ox",
+    tip: "An ox can be drawn. Type:",
+    example: "write ox",
     thanks: "He strides off into the sunrise, and you sketch him as he goes.",
     new_signs: [:man, :sun],
   },
@@ -28,7 +30,8 @@ pub const customers: List<Customer> = [
     who: "the ferrywoman",
     wants: :kani,
     request: "The ferrywoman wants her name on her boat. \"Not a picture of a woman. Me.\"",
-    tip: "A name can't be drawn, but a fish is \"ka\" and a star is \"ni\". Give Nisaba a lesson for each sign: write fish=ka star=ni",
+    tip: "A name can't be drawn, but a fish is \"ka\" and a star is \"ni\". Give Nisaba a lesson for each sign:",
+    example: "write fish=ka star=ni",
     thanks: "\"A fish and a star, and it's me?\" She's so pleased that she rows you across and back.",
     new_signs: [:boat, :water],
   },
@@ -44,7 +47,8 @@ pub const customers: List<Customer> = [
     who: "the potter",
     wants: :debt,
     request: "The potter is owed for nine jars. Last time she drew a fish for it, and was paid a fish.",
-    tip: "Two words sound like \"ka\". End with a silent sign of the right kind: write fish=ka jar=hint",
+    tip: "Two words sound like \"ka\". End with a silent sign of the right kind:",
+    example: "write fish=ka jar=hint",
     thanks: "She shakes your hand, and goes to knock at a certain house.",
     new_signs: [:hand, :house],
   },

@@ -6,10 +6,10 @@ import ./conventions {
 import ./customers { Customer, customers }
 import ./drawing { Figure }
 import ./game { Game }
-import ./language { Word }
+import ./language { Word, words_that_sound_like }
 import ./prose { listing, paragraph }
 import ./shapes
-import ./signs { Sign, Value }
+import ./signs { Role, Sign, Value }
 
 pub fn opening() -> Text {
   "THE FIRST SCRIBE\n\n"
@@ -32,32 +32,43 @@ pub fn pictures(signs: [Sign]) -> Text {
   }))
 }
 
-fn palette(game: Game) -> Text {
-  (letters, others) = (
-    game.signs().filter(sign => is_letter(game.past(), sign)),
-    game.signs().filter(sign => not is_letter(game.past(), sign)),
-  )
-  var text = ""
-  if not others.is_empty() {
-    entries = others.map(sign => "{sign.name}={sign.word.sounds}")
-    text.add(paragraph("Pictures: {entries.join(" ")}", "  "))
-  }
+fn palette_row(title: Str, values: [Value]) -> Text {
+  margin = " ".repeat(12)
+  rows = paragraph(values.map(value => value.lesson()).join(" "), margin)
+  if rows.is_empty() { "" } else { "  {title}".pad_end(margin.size) + rows[margin.size..] }
+}
 
-  if not letters.is_empty() {
-    entries = letters.map(sign => "{sign.name}={sign.first_sound()}")
-    text.add(paragraph("Letters: {entries.join(" ")}", "  "))
+// What there is to write with, and how much of it the apprentice has taken in.
+fn palette(game: Game) -> Text {
+  past = game.past()
+  letters = game.signs().filter(sign => is_letter(past, sign))
+  others = game.signs().filter(sign => not letters.has(sign))
+  tried = others
+    .flat_map(sign => Role.all.map(role => Value { sign, role }))
+    .filter(value => value.role != :picture and not words_using(past, value).is_empty())
+
+  palette_row("Pictures", others.map(sign => Value { sign, role: :whole_sound }))
+    + palette_row("Noticed", tried.filter(value => not is_adopted(past, value)))
+    + palette_row("Adopted", tried.filter(value => is_adopted(past, value)))
+    + palette_row("Letters", letters.map(sign => Value { sign, role: :first_sound }))
+}
+
+fn task(customer: Customer) -> Text {
+  word = customer.wants
+  var text =
+    "Write {glossed(word)}{if customer.needs_letters { ", in letters alone" } else { "" }}."
+  for twin in words_that_sound_like(word.sounds).filter(other => other != word) {
+    text.add(" Its kind is {word.kind.name}, and it sounds just like \"{twin.meaning()}\".")
   }
 
   text
 }
 
 pub fn request(game: Game, customer: Customer) -> Text {
-  word = customer.wants
-  condition = if customer.needs_letters { ", in letters alone" } else { "" }
   var text = "--- Customer {game.served() + 1} of {customers.size}: {customer.who} ---\n"
-  text.add(paragraph(customer.request))
-  text.add("\n  Write {glossed(word)}{condition}. Its kind is {word.kind.name}.\n{palette(game)}")
+  text.add("{paragraph(customer.request)}\n{paragraph(task(customer))}{palette(game)}")
   if customer.tip is some(tip) { text.add("\n{paragraph(tip)}") }
+  if customer.example is some(example) { text.add("  {example}\n") }
   text
 }
 

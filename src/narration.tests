@@ -19,8 +19,23 @@ test "she says what she has learned from each tablet" {
   expect not learning(game_after(9).past()).contains("barley")
 }
 
-test "a request lists the letters apart from the pictures" {
-  text = request(game_after(10), customers[10])
-  expect text.contains("Write the name Balat. Its kind is people.")
-  expect text.contains("Letters: ox=a barley=s\n") and not text.contains("ox=alu")
+test "the palette sorts uses by how well she knows them" {
+  expect palette(game_after(10)).lines()[3..] == [
+    "  Noticed   tree=l man=hint jar=tu jar=hint",
+    "  Adopted   fish=ka woman=ma star=ni arrow=t",
+    "  Letters   ox=a barley=s",
+  ]
+  expect not palette(game_after(10)).contains("ox=alu")
+}
+
+expect task(customers[10]) == "Write the name Balat."
+expect task(customers[3]) == `Write "ka" (debt). Its kind is goods, and it sounds just like "fish".`
+expect task(customers[20]) == "Write the name Nisaba, in letters alone."
+
+test "each example serves its customer" {
+  for served, customer in customers {
+    example = customer.example else continue
+    var game = game_after(served)
+    expect game.serve(marks(example.trim_prefix("write ")))
+  }
 }
