@@ -1,16 +1,37 @@
 // Turns a typed line into a command.
 import ./conventions { Mark }
+import ./language { Word, words_that_sound_like }
 import ./signs { Role, Sign, Value }
 
-pub type Command = write(List<Mark>) | look | signs | words | help | quit
+pub type Command =
+  | write(List<Mark>)
+  | practice(Word, List<Mark>)
+  | look
+  | signs
+  | words
+  | help
+  | quit
 
 pub type Mistake =
   | unknown_command(Text)
   | unknown_sign(Text)
   | unknown_value(Sign, Text)
+  | unknown_word(Text)
+  | which_word(List<Word>)
   | usage(Text)  // This holds an example of the command.
 
 fn parse_sign(name: Str) -> Sign { Sign.from_name(name) else fail Mistake.unknown_sign(name) }
+
+// A word can be given by its meaning, or by its sounds if no other word has them.
+fn parse_word(typed: Str) -> Word {
+  if Word.from_name(typed) is some(word) { return word }
+  alike = words_that_sound_like(typed)
+  match alike {
+    [] => fail Mistake.unknown_word(typed)
+    [word] => word
+    else => fail Mistake.which_word(alike)
+  }
+}
 
 // Reads "fish", or a sign with a lesson, such as "fish=ka".
 fn parse_mark(typed: Str) -> Mark {
@@ -31,6 +52,8 @@ pub fn parse(line: Str) -> Command {
     [] | ["look"] => :look
     ["write"] => fail Mistake.usage("write fish=ka star=ni")
     ["write", ..] => :write(parse_marks(typed[1..]))
+    ["practice", word, _, ..] => :practice(parse_word(word), parse_marks(typed[2..]))
+    ["practice", ..] => fail Mistake.usage("practice seed jar=t ox=a")
     ["signs"] => :signs
     ["words"] => :words
     ["help", ..] | ["?"] => :help

@@ -17,3 +17,10 @@ test "every lesson reads back" {
   value = Value { sign: each(Sign.all), role: each(Role.all) }
   expect parse(value.lesson()) == Command.write([Mark { sign: value.sign, lesson: value.role }])
 }
+
+test "a word to practice goes by its meaning or its sounds" {
+  expect parse("practice {each("seed", "ta")} ox") == Command.practice(:seed, [Mark { sign: :ox }])
+  expect parse("practice ka fish") fails :which_word([:fish, :debt])
+  expect parse("practice zzz fish") fails :unknown_word("zzz")
+  expect parse("practice seed") fails :usage(_)
+}

@@ -87,6 +87,13 @@ pub fn knows(past: [Tablet], value: Value) -> Bool {
   value.role == :picture or is_adopted(past, value)
 }
 
+// Whether reading this value in this word would bring her closer to adopting it, or to a letter.
+pub fn is_progress(past: [Tablet], value: Value, word: Word) -> Bool {
+  if value.role == :picture or is_letter(past, value.sign) { return false }
+  is_settled = value.role != :first_sound and is_adopted(past, value)
+  not is_settled and not words_using(past, value).has(word)
+}
+
 pub spec fn is_known(past: [Tablet], value: Value) -> Bool {
   if worked_in_three_words(past, Value { sign: value.sign, role: :first_sound }) {
     value.role == :first_sound

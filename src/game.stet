@@ -1,6 +1,8 @@
 // The state of a game, and the rules for what the scribe may write.
-import ./conventions { Mark, Tablet, is_letter, knows }
+import ./apprentice { read_aloud }
+import ./conventions { Mark, Tablet, is_letter, is_progress, knows }
 import ./customers { Customer, customers, first_signs }
+import ./language { Word }
 import ./shelf { Shelf }
 import ./signs { Sign, Value }
 
@@ -71,4 +73,17 @@ pub fn Game.serve(edit self, marks: [Mark]) -> Bool {
   if not @shelf.keep(marks, customer.wants) { return false }
   @receipts.push(@past().size - 1)
   true
+}
+
+pub type Practice = shelved | nothing_new | misread
+
+// Writes any word, for no customer. The tablet is kept only if it teaches her something.
+pub fn Game.practice(edit self, marks: [Mark], word: Word) -> Practice {
+  claim if fails or result != :shelved { self == old self }
+
+  @check_signs_and_lessons(marks)
+  :understood(reading) = read_aloud(@past(), marks) else return :misread
+  if reading.word != word { return :misread }
+  if not reading.values.any(value => is_progress(@past(), value, word)) { return :nothing_new }
+  if @shelf.keep(marks, word) { :shelved } else { panic("she read the same marks differently") }
 }

@@ -37,3 +37,20 @@ test "the last customers take nothing but letters" {
   expect game.serve(marks("snake eye barley ox house ox=alu")) fails :not_a_letter(:ox)
   expect game.serve(marks("snake=n eye barley ox house ox"))
 }
+
+test "practice teaches her, and serves nobody" {
+  var game = game_after(1)
+  expect game.practice(marks("fish=ka star=ni"), :kani) == :shelved
+  expect game.practice(marks("star=ni fish=ka"), :sneeze) == :shelved
+  expect game.served() == 1
+  expect game.serve(marks("fish star"))
+}
+
+test "practice that's wrong or teaches nothing isn't kept" {
+  var game = game_after(2)
+  expect game.practice(marks("star=ni fish=ka"), :goat) == :misread
+  expect game.practice(marks("fish=ka star=ni"), :kani) == :nothing_new
+  expect game.practice(marks("ox"), :ox) == :nothing_new
+  expect game.practice(marks("jar=t ox=a woman=m"), :seed) fails :too_many_lessons(_)
+  expect game == game_after(2)
+}

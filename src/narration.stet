@@ -1,8 +1,6 @@
 // Tells the player what happens in the yard.
 import ./apprentice { Outcome }
-import ./conventions {
-  Mark, Tablet, is_adopted, is_letter, words_to_adopt, words_to_shrink, words_using,
-}
+import ./conventions { Mark, Tablet, is_adopted, is_letter, is_progress, words_using }
 import ./customers { Customer, customers }
 import ./drawing { Figure }
 import ./game { Game }
@@ -135,18 +133,18 @@ fn wearing_down(sign: Sign) -> Text {
 // What the apprentice took from the newest tablet.
 pub fn learning(past: [Tablet]) -> Text {
   before = past[..past.size - 1]
+  reading = past[past.size - 1].reading
   var notes = "", letters = ""
-  for value in Set.of(past[past.size - 1].reading.values) {
-    count = words_using(past, value).size
-    is_news = count > words_using(before, value).size
-    if not is_news or value.role == :picture or is_letter(before, value.sign) { continue }
-
-    if value.role == :first_sound and count == words_to_shrink {
+  for value in Set.of(reading.values) {
+    if not is_progress(before, value, reading.word) { continue }
+    if value.role == :first_sound and is_letter(past, value.sign) {
       letters.add("\n{wearing_down(value.sign)}")
-    } else if count == words_to_adopt {
+    } else if is_letter(past, value.sign) {
+      continue  // The sign shrank on this very tablet, so this other use is already lost.
+    } else if is_adopted(past, value) {
       hurry = if value.role == :first_sound { " It's wearing down." } else { "" }
       notes.add("  * She adopts {value.lesson()}: it needs no lesson now.{hurry}\n")
-    } else if not is_adopted(past, value) {
+    } else {
       notes.add("  . She notices {value.lesson()}. One more word, and she'll adopt it.\n")
     }
   }

@@ -20,6 +20,7 @@ pub const help = """
   you give one as a lesson (fish=picture brings back the picture).
 
     write SIGNS          write for the customer (you can leave out "write")
+    practice WORD SIGNS  write any other word, to teach her
     look                 see the customer again
     signs                your signs, and how she can read them
     words                the village's language

@@ -5,6 +5,7 @@ import ./commands { Command, Mistake }
 import ./conventions { Mark }
 import ./customers { first_signs }
 import ./game { Game, Refusal }
+import ./language { Word }
 import ./narration
 import ./prose { listing, paragraph }
 import ./reference
@@ -21,19 +22,33 @@ fn look(game: Game) -> Text {
   narration.request(game, customer)
 }
 
+fn shelving(game: Game) -> Text {
+  "It goes on the shelf as tablet {game.past().size}.\n{narration.learning(game.past())}"
+}
+
 fn write(edit game: Game, marks: [Mark]) -> Text {
   customer = game.customer() else fail Refusal.no_customer
   outcome = read_aloud(game.past(), marks)
   scene = narration.reading_scene(game.past(), marks, outcome)
   if not game.serve(marks) { return scene + narration.remedy(outcome, customer.wants) }
 
-  "{scene}It goes on the shelf as tablet {game.past().size}.\n{narration.learning(game.past())}\n"
-    + "{narration.farewell(customer)}\n{look(game)}"
+  "{scene}{shelving(game)}\n{narration.farewell(customer)}\n{look(game)}"
+}
+
+fn practice(edit game: Game, word: Word, marks: [Mark]) -> Text {
+  outcome = read_aloud(game.past(), marks)
+  scene = narration.reading_scene(game.past(), marks, outcome)
+  scene + match game.practice(marks, word) {
+    :shelved => shelving(game)
+    :nothing_new => "That's right, but it teaches her nothing new, so you reuse the clay.\n"
+    :misread => narration.remedy(outcome, word)
+  }
 }
 
 fn carry_out(edit game: Game, command: Command) -> Text {
   match command {
     :write(marks) => write(edit game, marks)
+    :practice(word, marks) => practice(edit game, word, marks)
     :look => look(game)
     :signs => reference.sign_list(game)
     :words => reference.vocabulary()
@@ -53,6 +68,8 @@ fn explain_mistake(mistake: Mistake) -> Text {
       lessons = Role.all.map(role => Value { sign, role }.lesson())
       "The {sign.name} is \"{sign.word.sounds}\", so it can't be \"{told}\". Try {listing(lessons, "or")}."
     }
+    :unknown_word(typed) => "The village has no word \"{typed}\". Type words to see them all."
+    :which_word(alike) => "Say which you mean: {listing(alike.map(word => word.name), "or")}."
     :usage(example) => "Type it like this: {example}"
   }
 }
@@ -63,7 +80,7 @@ fn explain_refusal(refusal: Refusal) -> Text {
     :too_many_lessons(lessons) => "\"Slow down! {listing(lessons.map(value => value.lesson()))} are all new to me. I can take two at a time.\""
     :not_a_letter(sign) =>
       "This one has to be in letters alone, and that {sign.name} isn't a letter."
-    :no_customer => "Nobody is waiting."
+    :no_customer => "Nobody is waiting, but you can still practice any word."
   }
 }
 

@@ -32,3 +32,10 @@ test "any line gets whole lines in answer, with no control characters" (line: Te
   text = respond(edit game, each(line, "write {line}", "fish={line}")).text
   expect text.ends_with("\n") and text.chars.all(c => c == '\n' or not c.is_unsafe_to_print())
 }
+
+test "practice says what came of it" {
+  expect answer(0, "practice seed jar=t ox=a").contains("tablet 1. . She notices jar=t.")
+  expect answer(0, "practice ox ox").contains("it teaches her nothing new")
+  expect answer(0, "practice seed jar=tu").ends_with(`It should say "ta" (seed).`)
+  expect answer(0, "practice ka fish") == "Say which you mean: fish or debt."
+}
