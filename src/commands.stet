@@ -9,6 +9,8 @@ pub type Command =
   | look
   | signs
   | words
+  | tablets
+  | reread(Int)
   | help
   | quit
 
@@ -56,6 +58,9 @@ pub fn parse(line: Str) -> Command {
     ["practice", ..] => fail Mistake.usage("practice seed jar=t ox=a")
     ["signs"] => :signs
     ["words"] => :words
+    ["tablets"] => :tablets
+    ["read", digits] if digits.to_int() is some(number) => :reread(number)
+    ["read", ..] => fail Mistake.usage("read 2")
     ["help", ..] | ["?"] => :help
     ["quit"] | ["exit"] => :quit
     [first, ..] if Sign.from_name(first.cut('=').0) is not none => :write(parse_marks(typed))

@@ -6,6 +6,8 @@ expect parse("") == Command.look
 expect parse("write") fails :usage(_)
 expect parse("write cat") fails :unknown_sign("cat")
 expect parse("write =") fails :unknown_sign("")
+expect parse("read 12") == Command.reread(12)
+expect parse("read 99999999999999999999") fails :usage(_)
 expect parse("dance") fails :unknown_command("dance")
 
 test "a lesson can only give a sign one of its own values" {

@@ -29,6 +29,9 @@ pub fn Game.served(self) -> Int { @receipts.size }
 
 pub fn Game.customer(self) -> Customer? { customers.get(@served()) }
 
+// Who asked for the tablet at this place on the shelf, unless it was practice.
+pub fn Game.customer_of(self, at: Int) -> Customer? { customers[try @receipts.find(at)] }
+
 pub fn Game.signs(self) -> List<Sign> {
   gained = customers[..@served()].flat_map(customer => customer.new_signs)
   Sign.all.filter(sign => first_signs.has(sign) or gained.has(sign))

@@ -123,11 +123,15 @@ pub fn remedy(outcome: Outcome, meant: Word) -> Text {
   paragraph("You smooth the clay over. {advice}")
 }
 
-fn wearing_down(sign: Sign) -> Text {
-  drawing.life_of(sign) + paragraph(
-    "The {sign.name} has worn down into a letter! From today, {shapes.letter(sign)} says "
-      + "\"{sign.first_sound()}\" and nothing else. You still type it as {sign.name}."
-  )
+fn wearing_down(past: [Tablet], sign: Sign) -> Text {
+  var news = "The {sign.name} has worn down into a letter! From today, {shapes.letter(sign)} says "
+    + "\"{sign.first_sound()}\" and nothing else. You still type it as {sign.name}."
+  older = past.find_where(tablet => {
+    tablet.reading.values.any(value => value.sign == sign and value.role != :first_sound)
+  })
+
+  if older is some(at) { news.add(" To see it in its old days, type read {at + 1}.") }
+  drawing.life_of(sign) + paragraph(news)
 }
 
 // What the apprentice took from the newest tablet.
@@ -138,7 +142,7 @@ pub fn learning(past: [Tablet]) -> Text {
   for value in Set.of(reading.values) {
     if not is_progress(before, value, reading.word) { continue }
     if value.role == :first_sound and is_letter(past, value.sign) {
-      letters.add("\n{wearing_down(value.sign)}")
+      letters.add("\n{wearing_down(past, value.sign)}")
     } else if is_letter(past, value.sign) {
       continue  // The sign shrank on this very tablet, so this other use is already lost.
     } else if is_adopted(past, value) {

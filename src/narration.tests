@@ -16,6 +16,7 @@ test "she says what she has learned from each tablet" {
     "  * She adopts star=ni: it needs no lesson now.",
   ]
   expect learning(game_after(8).past()).contains("The barley has worn down into a letter!")
+  expect learning(game_after(15).past()).ends_with("read 2.\n")
   expect not learning(game_after(9).past()).contains("barley")
 }
 

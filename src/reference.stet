@@ -24,6 +24,8 @@ pub const help = """
     look                 see the customer again
     signs                your signs, and how she can read them
     words                the village's language
+    tablets              what is on the shelf
+    read NUMBER          have her read an old tablet
     quit                 leave (the game isn't saved)
 
   """

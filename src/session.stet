@@ -1,6 +1,7 @@
 // Carries out each line that the player types, and words the answer.
 import printf
 import ./apprentice { read_aloud }
+import ./archive
 import ./commands { Command, Mistake }
 import ./conventions { Mark }
 import ./customers { first_signs }
@@ -52,6 +53,8 @@ fn carry_out(edit game: Game, command: Command) -> Text {
     :look => look(game)
     :signs => reference.sign_list(game)
     :words => reference.vocabulary()
+    :tablets => archive.catalog(game)
+    :reread(number) => archive.reread(game, number)
     :help => reference.help
     :quit => "You put down the reed.\n"
   }

@@ -1,0 +1,59 @@
+// Shows the tablets on the shelf.
+import unicode
+import ./conventions { Mark, Tablet, is_letter }
+import ./drawing
+import ./game { Game }
+import ./narration { speech }
+import ./prose { listing, paragraph }
+import ./signs { Value }
+
+// Why a tablet was written, such as "for the herder".
+pub fn occasion(game: Game, at: Int) -> Text {
+  if game.customer_of(at) is some(customer) { "for {customer.who}" } else { "in practice" }
+}
+
+fn typed(mark: Mark) -> Text {
+  if mark.lesson is some(role) { Value { sign: mark.sign, role }.lesson() } else { mark.sign.name }
+}
+
+pub fn catalog(game: Game) -> Text {
+  if game.past().is_empty() { return "The shelf is empty.\n" }
+  var rows = List<List<Text>>()
+  for at, tablet in game.past() {
+    word = tablet.reading.word
+    meaning = if word.is_name() { word.meaning() } else { "{word.sounds} ({word.name})" }
+    rows.push(["{at + 1}", meaning, occasion(game, at)])
+  }
+
+  "{unicode.format_table(rows, [:right])}Type read and a number to take one down.\n"
+}
+
+// The values on a tablet that its signs have lost since, by becoming letters.
+fn lost_values(past: [Tablet], at: Int) -> List<Value> {
+  Set.of(past[at].reading.values).keys().filter(value => {
+    value.role != :first_sound
+      and is_letter(past, value.sign)
+      and not is_letter(past[..at], value.sign)
+  })
+}
+
+pub fn reread(game: Game, number: Int) -> Text {
+  past = game.past()
+  if not (1 <= number <= past.size) { return "There's no tablet {number} on the shelf.\n" }
+  at = number - 1
+  then = game.shelf.read_as_then(at)
+  now = game.shelf.read_as_now(at)
+  marks = past[at].marks.map(mark => typed(mark)).join(" ")
+
+  var text = paragraph("Tablet {number}, written {occasion(game, at)}: {marks}")
+  text.add(drawing.tablet(past[..at], past[at].reading.values))
+  text.add(paragraph("Nisaba thinks back to that day, and reads: {speech(then)}"))
+  changes = lost_values(past, at)
+    .map(value => "the {value.sign.name} has become the letter \"{value.sign.first_sound()}\"")
+  if not changes.is_empty() { text.add(paragraph("Since then, {listing(changes)}.")) }
+  if now != then {
+    text.add(paragraph("With only today's ways, and no lessons, it would be: {speech(now)}"))
+  }
+
+  text
+}

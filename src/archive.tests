@@ -1,0 +1,37 @@
+import ./helpers { game_after, marks }
+
+test "an old tablet is drawn and read as on its own day" {
+  expect reread(game_after(21), 2).lines() == [
+    `Tablet 2, written for the ferrywoman: fish=ka star=ni`,
+    `  .--------------.`,
+    `  |   __    \|/  |`,
+    `  | ><_o>  --*-- |`,
+    `  |   '     /|\  |`,
+    `  '--------------'`,
+    `     ka     ni`,
+    `Nisaba thinks back to that day, and reads: "ka-ni... Kani!"`,
+    `Since then, the fish has become the letter "k".`,
+    `With only today's ways, and no lessons, it would be: "k... ni... That's no`,
+    `word that I know."`,
+  ]
+}
+
+test "a tablet that still reads the same says no more" {
+  expect reread(game_after(21), 3).ends_with("\"ma-ni... Mani!\"\n")
+}
+
+test "only tablets on the shelf can be read" {
+  number = each(Int.min_value(), 0, 3, Int.max_value())
+  expect reread(game_after(2), number) == "There's no tablet {number} on the shelf.\n"
+}
+
+test "the catalog tells practice from work" {
+  var game = game_after(1)
+  _ = game.practice(marks("jar=t ox=a"), :seed)
+  _ = game.serve(marks("fish=ka star=ni"))
+  expect catalog(game).lines()[..3] == [
+    "1  alu (ox)   for the herder",
+    "2  ta (seed)  in practice",
+    "3  Kani       for the ferrywoman",
+  ]
+}
