@@ -1,6 +1,7 @@
 // Shows the tablets on the shelf.
 import unicode
-import ./conventions { Mark, Tablet, is_letter }
+import ./commands
+import ./conventions { Tablet, is_letter }
 import ./drawing
 import ./game { Game }
 import ./narration { speech }
@@ -10,10 +11,6 @@ import ./signs { Value }
 // Why a tablet was written, such as "for the herder".
 pub fn occasion(game: Game, at: Int) -> Text {
   if game.customer_of(at) is some(customer) { "for {customer.who}" } else { "in practice" }
-}
-
-fn typed(mark: Mark) -> Text {
-  if mark.lesson is some(role) { Value { sign: mark.sign, role }.lesson() } else { mark.sign.name }
 }
 
 pub fn catalog(game: Game) -> Text {
@@ -43,7 +40,7 @@ pub fn reread(game: Game, number: Int) -> Text {
   at = number - 1
   then = game.shelf.read_as_then(at)
   now = game.shelf.read_as_now(at)
-  marks = past[at].marks.map(mark => typed(mark)).join(" ")
+  marks = commands.as_typed(past[at].marks)
 
   var text = paragraph("Tablet {number}, written {occasion(game, at)}: {marks}")
   text.add(drawing.tablet(past[..at], past[at].reading.values))

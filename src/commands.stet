@@ -6,6 +6,7 @@ import ./signs { Role, Sign, Value }
 pub type Command =
   | write(List<Mark>)
   | practice(Word, List<Mark>)
+  | ask
   | look
   | signs
   | words
@@ -47,6 +48,16 @@ fn parse_mark(typed: Str) -> Mark {
 
 pub fn parse_marks(typed: [Str]) -> List<Mark> { typed.map(word => parse_mark(word)) }
 
+// The marks as the player would type them.
+pub fn as_typed(marks: [Mark]) -> Text {
+  marks
+    .map(mark => match mark.lesson {
+      some(role) => Value { sign: mark.sign, role }.lesson()
+      none => "{mark.sign.name}"
+    })
+    .join(" ")
+}
+
 pub fn parse(line: Str) -> Command {
   lowered = line.lower_ascii()
   typed = lowered.words().list()
@@ -56,6 +67,7 @@ pub fn parse(line: Str) -> Command {
     ["write", ..] => :write(parse_marks(typed[1..]))
     ["practice", word, _, ..] => :practice(parse_word(word), parse_marks(typed[2..]))
     ["practice", ..] => fail Mistake.usage("practice seed jar=t ox=a")
+    ["ask"] | ["hint"] => :ask
     ["signs"] => :signs
     ["words"] => :words
     ["tablets"] => :tablets

@@ -2,6 +2,7 @@ expect parse("  Write FISH=ka\tstar ")
   == Command.write([Mark { sign: :fish, lesson: :whole_sound }, Mark { sign: :star }])
 
 expect parse("fish=k star") == parse("write fish=k star")
+expect as_typed(parse_marks(["fish=k", "star"])) == "fish=k star"
 expect parse("") == Command.look
 expect parse("write") fails :usage(_)
 expect parse("write cat") fails :unknown_sign("cat")

@@ -1,5 +1,7 @@
 // The story. The words are ordered so that a player who sticks with one sign for each sound can
 // serve everyone, and wear down all ten letters, without ever having to practice.
+// Every sound needs a sign by the fifth customer, whose word is the first that can take more than
+// two lessons. Otherwise a player could get stuck there.
 import ./language { Word }
 import ./signs { Sign }
 
@@ -32,8 +34,8 @@ pub const customers: List<Customer> = [
     request: "The ferrywoman wants her name on her boat. \"Not a picture of a woman. Me.\"",
     tip: "A name can't be drawn, but a fish is \"ka\" and a star is \"ni\". Give Nisaba a lesson for each sign:",
     example: "write fish=ka star=ni",
-    thanks: "\"A fish and a star, and it's me?\" She's so pleased that she rows you across and back.",
-    new_signs: [:boat, :water],
+    thanks: "\"A fish and a star, and it's me?\" She's so pleased that she rows you up and down until moonrise.",
+    new_signs: [:boat, :water, :moon],
   },
   Customer {
     who: "the farmer",
@@ -49,8 +51,8 @@ pub const customers: List<Customer> = [
     request: "The potter is owed for nine jars. Last time she drew a fish for it, and was paid a fish.",
     tip: "Two words sound like \"ka\". End with a silent sign of the right kind:",
     example: "write fish=ka jar=hint",
-    thanks: "She shakes your hand, and goes to knock at a certain house.",
-    new_signs: [:hand, :house],
+    thanks: "She shakes your hand, and goes to call at a certain house with a glint in her eye.",
+    new_signs: [:hand, :house, :eye],
   },
   Customer {
     who: "the hunter",
@@ -65,16 +67,16 @@ pub const customers: List<Customer> = [
     wants: :promise,
     request: "Two sweethearts come after dark. They have said something, and want it to stay said.",
     tip: "No picture is just \"s\". Borrow only the start of one, with barley=s or mouth=s. Choose with care: a sign that's often used this way wears down for good.",
-    thanks: "They hardly look at it. They are looking at the moon, and each other.",
-    new_signs: [:moon, :eye],
+    thanks: "They hardly look at it. The only other witness is an owl.",
+    new_signs: [:owl],
   },
   Customer {
     who: "the gambler",
     wants: :luck,
     request: "A gambler wants luck in a form that he can keep in his pocket.",
     tip: "She learns each sign by itself, so it pays to use the same one for \"s\" again.",
-    thanks: "He pays with his old charms, a snake's skin and an owl's foot. They never worked.",
-    new_signs: [:snake, :owl],
+    thanks: "He pays with his old charm, a snake's skin. It never worked.",
+    new_signs: [:snake],
   },
   Customer {
     who: "the well digger",

@@ -21,6 +21,7 @@ pub const help = """
 
     write SIGNS          write for the customer (you can leave out "write")
     practice WORD SIGNS  write any other word, to teach her
+    ask                  ask her what to try
     look                 see the customer again
     signs                your signs, and how she can read them
     words                the village's language

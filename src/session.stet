@@ -1,8 +1,9 @@
 // Carries out each line that the player types, and words the answer.
 import printf
+import ./advice
 import ./apprentice { read_aloud }
 import ./archive
-import ./commands { Command, Mistake }
+import ./commands { Command, Mistake, as_typed }
 import ./conventions { Mark }
 import ./customers { first_signs }
 import ./game { Game, Refusal }
@@ -46,10 +47,22 @@ fn practice(edit game: Game, word: Word, marks: [Mark]) -> Text {
   }
 }
 
+fn ask(game: Game) -> Text {
+  customer = game.customer() else fail Refusal.no_customer
+  match advice.advise(game, customer) {
+    :write(marks) => "Nisaba thinks. \"I could read this one.\"\n  write {as_typed(marks)}\n"
+    :practice(word, marks) => {
+      "Nisaba frowns. \"I'm not ready for this one. Could we practice {word.meaning()} first?\"\n"
+        + "  practice {word.name} {as_typed(marks)}\n"
+    }
+  }
+}
+
 fn carry_out(edit game: Game, command: Command) -> Text {
   match command {
     :write(marks) => write(edit game, marks)
     :practice(word, marks) => practice(edit game, word, marks)
+    :ask => ask(game)
     :look => look(game)
     :signs => reference.sign_list(game)
     :words => reference.vocabulary()
@@ -80,9 +93,11 @@ fn explain_mistake(mistake: Mistake) -> Text {
 fn explain_refusal(refusal: Refusal) -> Text {
   match refusal {
     :not_drawn_yet(sign) => "You haven't learned to draw the {sign.name} yet."
-    :too_many_lessons(lessons) => "\"Slow down! {listing(lessons.map(value => value.lesson()))} are all new to me. I can take two at a time.\""
-    :not_a_letter(sign) =>
-      "This one has to be in letters alone, and that {sign.name} isn't a letter."
+    :too_many_lessons(lessons) => {
+      "\"Slow down! {listing(lessons.map(value => value.lesson()))} are all new to me. I can take "
+        + "two at a time.\" Try signs that she knows, practice another word first, or type ask."
+    }
+    :not_a_letter(sign) => "This one has to be in letters alone, and that {sign.name} isn't a letter. You can wear more down by practice, or type ask."
     :no_customer => "Nobody is waiting, but you can still practice any word."
   }
 }

@@ -39,3 +39,18 @@ test "practice says what came of it" {
   expect answer(0, "practice seed jar=tu").ends_with(`It should say "ta" (seed).`)
   expect answer(0, "practice ka fish") == "Say which you mean: fish or debt."
 }
+
+test "typing what she suggests finishes the game, even after a wasteful start" {
+  var game = game_after(6)
+  for line in ["mouth=s star fish", "sun=a mouth=s fish", "jar=t ox=a mouth"] {
+    expect respond(edit game, line).text.contains("It goes on the shelf")
+  }
+
+  while game.customer() is not none {
+    suggestion = respond(edit game, "ask").text.lines()[1]
+    expect respond(edit game, suggestion).text.contains("It goes on the shelf")
+  }
+
+  expect game.past().size > game.served()
+  expect respond(edit game, "ask").text.starts_with("Nobody is waiting")
+}

@@ -1,0 +1,78 @@
+import random
+import ./helpers { game_after, marks }
+import ./language
+import ./signs { Sign }
+
+expect advise(game_after(0), customers[0]) == Advice.write(marks("ox"))
+expect advise(game_after(3), customers[3]) is :write([first, _]) and first.lesson == :whole_sound
+expect advise(game_after(20), customers[20]) == Advice.write(marks("snake eye barley ox house ox"))
+
+// Takes one piece of advice, which has to work.
+fn follow_advice(edit game: Game, customer: Customer) {
+  match advise(game, customer) {
+    :write(written) => expect game.serve(written)
+    :practice(word, written) => expect game.practice(written, word) == :shelved
+  }
+}
+
+fn expect_happy_ending(game: Game) {
+  for sound in language.sounds.bytes {
+    expect Sign.all.any(sign => sign.first_sound()[0] == sound and is_letter(game.past(), sign))
+  }
+
+  for at, tablet in game.past() {
+    expect game.shelf.read_as_then(at) == :understood(tablet.reading)
+  }
+}
+
+test "following the advice finishes the game, with little practice" {
+  var game = Game.new()
+  while game.customer() is some(customer) { follow_advice(edit game, customer) }
+  expect_happy_ending(game)
+  expect game.past().size == customers.size
+}
+
+// Practices any word in any spelling, with no thought for the customers.
+fn scribble(edit game: Game, edit rng: random.Rng) {
+  word = Word.all[rng.below(Word.all.size)]
+  spelling = rng.choice(Toolkit.new(game, only_letters: false).spellings(word)) else return
+  expect game.practice(marks_for(game.past(), spelling), word) != :misread
+}
+
+test "no way of playing gets the scribe stuck" {
+  set_time_limit(120s)
+  var game = Game.new(), rng = random.new(each(0..20))
+  scribbles = each(0, 3, 60)
+  while game.customer() is some(customer) {
+    for _ in 0..scribbles { scribble(edit game, edit rng) }
+    match rng.choice(Toolkit.new(game, customer.needs_letters).spellings(customer.wants)) {
+      some(spelling) => expect game.serve(marks_for(game.past(), spelling))
+      none => follow_advice(edit game, customer)
+    }
+  }
+
+  expect_happy_ending(game)
+}
+
+// Such a word takes at most two lessons, whatever she knows, so any sound can be made a letter.
+test "each sound is in three short words that need no hint" {
+  short =
+    Word.all.filter(word => word.sounds.size == 2 and words_that_sound_like(word.sounds).size == 1)
+  for sound in language.sounds.bytes { expect short.count(word => word.sounds.has(sound)) >= 3 }
+}
+
+test "every sound has a sign before a word can need more than two lessons" {
+  drawn = game_after(4).signs()
+  for sound in language.sounds.bytes { expect drawn.any(sign => sign.first_sound()[0] == sound) }
+}
+
+test "wearing the star down early doesn't leave Tuni unwritable" {
+  var game = game_after(3)
+  expect game.practice(marks("star=n ox=a"), :snake) == :shelved
+  expect game.practice(marks("ox=a star=n"), :sun) == :shelved
+  expect game.practice(marks("star=n moon=u"), :rain) == :shelved
+  expect game.serve(marks("fish=ka jar=hint"))
+  expect game.serve(marks("jar=tu star=ni man=hint")) fails :too_many_lessons(_)
+  while game.customer() is some(customer) { follow_advice(edit game, customer) }
+  expect_happy_ending(game)
+}
