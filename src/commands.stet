@@ -12,6 +12,8 @@ pub type Command =
   | words
   | tablets
   | reread(Int)
+  | script
+  | story(Sign)
   | help
   | quit
 
@@ -73,6 +75,9 @@ pub fn parse(line: Str) -> Command {
     ["tablets"] => :tablets
     ["read", digits] if digits.to_int() is some(number) => :reread(number)
     ["read", ..] => fail Mistake.usage("read 2")
+    ["script"] => :script
+    ["story", name] => :story(parse_sign(name))
+    ["story", ..] => fail Mistake.usage("story fish")
     ["help", ..] | ["?"] => :help
     ["quit"] | ["exit"] => :quit
     [first, ..] if Sign.from_name(first.cut('=').0) is not none => :write(parse_marks(typed))

@@ -9,6 +9,7 @@ expect parse("write cat") fails :unknown_sign("cat")
 expect parse("write =") fails :unknown_sign("")
 expect parse("read 12") == Command.reread(12)
 expect parse("read 99999999999999999999") fails :usage(_)
+expect parse("story owl") == Command.story(:owl)
 expect parse("dance") fails :unknown_command("dance")
 
 test "a lesson can only give a sign one of its own values" {

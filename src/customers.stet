@@ -140,7 +140,7 @@ pub const customers: List<Customer> = [
     thanks: "She is a little let down that the tablet doesn't do the tune.",
   },
   Customer {
-    who: "the gambler, again",
+    who: "the penniless gambler",
     wants: :sorry,
     request: "The gambler is back, without his cloak. There's a word that he can't say to his sister's face.",
     thanks: "The tablet goes over the hill, and says it for him. No word has traveled alone before.",

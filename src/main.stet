@@ -20,8 +20,10 @@ fn play() {
     if is_echoed { io.write_stdout("> {printf.replace_control_chars(line)}\n") }
     reply = session.respond(edit game, line)
     io.write_stdout("\n{reply.text}\n")
-    if reply.is_last { break }
+    if reply.is_last { return }
   }
+
+  io.write_stdout(session.leave(game))
 }
 
 fn main() -> u8 {

@@ -29,6 +29,10 @@ test "on a terminal, it answers a line before it reads the next" with scenarios 
   })
 }
 
+test "the end of the input is the same as quit" with scenarios {
+  with_program(() => expect run_command("").stdout.ends_with("You put down the reed.\n"))
+}
+
 test "a line that isn't text is just a slip" with scenarios {
   with_program(() => {
     run = run_command("", input: concat([[0xff, 0x1b], "\r\nox"]))

@@ -27,6 +27,8 @@ pub const help = """
     words                the village's language
     tablets              what is on the shelf
     read NUMBER          have her read an old tablet
+    story SIGN           one sign's life so far
+    script               your letters, and the life of each
     quit                 leave (the game isn't saved)
 
   """

@@ -3,6 +3,7 @@ import printf
 import ./advice
 import ./apprentice { read_aloud }
 import ./archive
+import ./biography
 import ./commands { Command, Mistake, as_typed }
 import ./conventions { Mark }
 import ./customers { first_signs }
@@ -24,6 +25,13 @@ fn look(game: Game) -> Text {
   narration.request(game, customer)
 }
 
+fn ending(game: Game) -> Text {
+  "--- The lives of your letters ---\n\n{biography.script(game)}\n" + paragraph(
+    "Nisaba will have apprentices of her own, and they will never guess that these were pictures. "
+      + "The shelf remembers. Stay as long as you like, and quit when you're done."
+  )
+}
+
 fn shelving(game: Game) -> Text {
   "It goes on the shelf as tablet {game.past().size}.\n{narration.learning(game.past())}"
 }
@@ -34,7 +42,8 @@ fn write(edit game: Game, marks: [Mark]) -> Text {
   scene = narration.reading_scene(game.past(), marks, outcome)
   if not game.serve(marks) { return scene + narration.remedy(outcome, customer.wants) }
 
-  "{scene}{shelving(game)}\n{narration.farewell(customer)}\n{look(game)}"
+  next = if game.customer() is none { ending(game) } else { look(game) }
+  "{scene}{shelving(game)}\n{narration.farewell(customer)}\n{next}"
 }
 
 fn practice(edit game: Game, word: Word, marks: [Mark]) -> Text {
@@ -58,6 +67,12 @@ fn ask(game: Game) -> Text {
   }
 }
 
+// A player who leaves before the ending still gets to see their letters.
+pub fn leave(game: Game) -> Text {
+  is_unseen = game.customer() is not none and not biography.alphabet(game.past()).is_empty()
+  "{if is_unseen { "{biography.script(game)}\n" } else { "" }}You put down the reed.\n"
+}
+
 fn carry_out(edit game: Game, command: Command) -> Text {
   match command {
     :write(marks) => write(edit game, marks)
@@ -68,8 +83,13 @@ fn carry_out(edit game: Game, command: Command) -> Text {
     :words => reference.vocabulary()
     :tablets => archive.catalog(game)
     :reread(number) => archive.reread(game, number)
+    :script => biography.script(game)
+    :story(sign) => {
+      if not game.signs().has(sign) { fail Refusal.not_drawn_yet(sign) }
+      biography.story(game, sign)
+    }
     :help => reference.help
-    :quit => "You put down the reed.\n"
+    :quit => leave(game)
   }
 }
 

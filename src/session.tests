@@ -54,3 +54,10 @@ test "typing what she suggests finishes the game, even after a wasteful start" {
   expect game.past().size > game.served()
   expect respond(edit game, "ask").text.starts_with("Nobody is waiting")
 }
+
+test "the player ends with each letter's biography, even by leaving early" {
+  expect answer(20, "snake eye barley ox house ox").count("It became a letter in") == 10
+  expect answer(11, "quit").count("It became a letter in") == 3
+  expect answer(each(0, 21), "quit") == "You put down the reed."
+  expect answer(0, "story moon") == "You haven't learned to draw the moon yet."
+}

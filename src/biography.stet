@@ -1,0 +1,134 @@
+// The player's script, and the life of each of its signs, told from the tablets on the shelf.
+import ./archive { occasion }
+import ./conventions { Tablet, is_letter, words_to_adopt, words_to_shrink, words_using }
+import ./drawing { Figure }
+import ./game { Game }
+import ./language
+import ./narration { glossed }
+import ./prose { listing, paragraph }
+import ./shapes
+import ./signs { Role, Sign, Value }
+
+// For each word that a value has worked in, where on the shelf it first did, oldest first.
+fn debuts(past: [Tablet], value: Value) -> List<Int> {
+  claim every at in result { 0 <= at < past.size and past[at].reading.values.has(value) }
+
+  words_using(past, value).map(word => {
+    past.find_where(tablet => tablet.reading.word == word and tablet.shows(value))
+      else panic("each word that used the value is on a tablet")
+  })
+}
+
+// Where on the shelf the tablet is that made this sign a letter.
+fn birthday(past: [Tablet], sign: Sign) -> Int? {
+  debuts(past, Value { sign, role: :first_sound }).get(words_to_shrink - 1)
+}
+
+// The signs that have become letters, in the order that they did.
+pub fn alphabet(past: [Tablet]) -> List<Sign> {
+  Sign.all
+    .filter(sign => is_letter(past, sign))
+    .sorted_by(sign => birthday(past, sign) else panic("a letter has a birthday"))
+}
+
+fn mention(game: Game, at: Int) -> Text {
+  "{glossed(game.past()[at].reading.word)}, {occasion(game, at)} (tablet {at + 1})"
+}
+
+// A sentence about a use other than the first sound, if the sign ever had it.
+fn earlier_work(game: Game, value: Value) -> Text? {
+  places = debuts(game.past(), value)
+  first = try places.first()
+  words = listing(places.map(at => glossed(game.past()[at].reading.word)))
+  match value.role {
+    :picture => "It was drawn as itself {occasion(game, first)} (tablet {first + 1})."
+    :whole_sound => "It lent its whole sound to {words}."
+    :hint => "It stood silent, as a hint of {value.sign.word.kind.name}, in {words}."
+    :first_sound => none
+  }
+}
+
+fn shrinking(game: Game, sign: Sign) -> List<Text> {
+  var sentences = List<Text>()
+  places = debuts(game.past(), Value { sign, role: :first_sound })
+  for index, at in places.first_items(words_to_shrink) {
+    sentences.push(
+      if index + 1 == words_to_shrink {
+        "It became a letter in {mention(game, at)}."
+      } else if index + 1 == words_to_adopt {
+        "Nisaba adopted that after {mention(game, at)}."
+      } else {
+        "It first said just \"{sign.first_sound()}\" in {mention(game, at)}."
+      }
+    )
+  }
+
+  if places.size > words_to_shrink {
+    later = (places.size - words_to_shrink).with_noun("more word", "more words")
+    sentences.push("It has since been in {later}.")
+  }
+
+  sentences
+}
+
+// The other picture that could have become the letter for the same sound.
+fn rivalry(past: [Tablet], sign: Sign) -> Text? {
+  rival =
+    try Sign.all.first_where(other => other != sign and other.first_sound() == sign.first_sound())
+  if is_letter(past, rival) {
+    return "It shares its sound with the {rival.name}, {shapes.letter(rival)}."
+  }
+
+  if words_using(past, Value { sign: rival, role: :first_sound }).is_empty() { return none }
+  "The {rival.name} was tried for the same sound, and lost."
+}
+
+pub fn story(game: Game, sign: Sign) -> Text {
+  past = game.past()
+  history =
+    Role.all.filter_map(role => earlier_work(game, Value { sign, role })) + shrinking(game, sign)
+  var sentences: List<Text> =
+    ["The {sign.name} began as a picture, \"{sign.word.sounds}\"."] + history
+  if history.is_empty() { sentences.push("It hasn't been on a tablet yet.") }
+  if not is_letter(past, sign) {
+    figure = Figure { shape: shapes.shape_after(past, sign), caption: sign.name }
+    return drawing.strip([figure]) + paragraph(sentences.join(" "))
+  }
+
+  if rivalry(past, sign) is some(sentence) { sentences.push(sentence) }
+  drawing.life_of(sign) + paragraph(sentences.join(" "))
+}
+
+// As "alphabet" is, a script is named for its first two letters.
+fn script_name(letters: [Sign]) -> Text {
+  letters.first_items(2).map(sign => sign.word.sounds).join("")
+}
+
+fn chart(past: [Tablet]) -> Text {
+  letters = alphabet(past)
+  var text = if letters.size < 2 {
+    "Your script has no name yet.\n"
+  } else {
+    "Your script is called the {script_name(letters).upper_ascii()}, after its two oldest letters.\n"
+  }
+
+  text.add("\n    {letters.map(sign => shapes.letter(sign)).join("   ")}\n")
+  text.add("    {letters.map(sign => sign.first_sound()).join("   ")}\n")
+  missing = language.sounds.chars
+    .map(sound => "{sound}")
+    .filter(sound => not letters.any(sign => sign.first_sound() == sound))
+  if not missing.is_empty() {
+    text.add("\nThere's no letter yet for {listing(missing, "or")}.\n")
+  }
+
+  text
+}
+
+pub fn script(game: Game) -> Text {
+  letters = alphabet(game.past())
+  if letters.is_empty() {
+    return "No sign has worn down yet. One will, once its first sound has worked in three words.\n"
+  }
+
+  "{letters.map(sign => story(game, sign)).join("\n")}\n{chart(game.past())}"
+}
