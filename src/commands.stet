@@ -14,6 +14,7 @@ pub type Command =
   | reread(Int)
   | script
   | story(Sign)
+  | spell(Text)
   | help
   | quit
 
@@ -78,6 +79,8 @@ pub fn parse(line: Str) -> Command {
     ["script"] => :script
     ["story", name] => :story(parse_sign(name))
     ["story", ..] => fail Mistake.usage("story fish")
+    ["spell"] => fail Mistake.usage("spell Ada")
+    ["spell", ..] => :spell(typed[1..].join(" "))
     ["help", ..] | ["?"] => :help
     ["quit"] | ["exit"] => :quit
     [first, ..] if Sign.from_name(first.cut('=').0) is not none => :write(parse_marks(typed))

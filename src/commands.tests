@@ -10,6 +10,7 @@ expect parse("write =") fails :unknown_sign("")
 expect parse("read 12") == Command.reread(12)
 expect parse("read 99999999999999999999") fails :usage(_)
 expect parse("story owl") == Command.story(:owl)
+expect parse("spell Ada  Mae") == Command.spell("ada mae")
 expect parse("dance") fails :unknown_command("dance")
 
 test "a lesson can only give a sign one of its own values" {

@@ -29,6 +29,7 @@ pub const help = """
     read NUMBER          have her read an old tablet
     story SIGN           one sign's life so far
     script               your letters, and the life of each
+    spell NAME           your own name, in your letters
     quit                 leave (the game isn't saved)
 
   """

@@ -13,6 +13,7 @@ import ./narration
 import ./prose { listing, paragraph }
 import ./reference
 import ./signs { Role, Sign, Value }
+import ./spelling
 
 pub data Reply { text: Text, is_last: Bool = false }
 
@@ -28,7 +29,7 @@ fn look(game: Game) -> Text {
 fn ending(game: Game) -> Text {
   "--- The lives of your letters ---\n\n{biography.script(game)}\n" + paragraph(
     "Nisaba will have apprentices of her own, and they will never guess that these were pictures. "
-      + "The shelf remembers. Stay as long as you like, and quit when you're done."
+      + "The shelf remembers. Before you quit, try spell with your own name."
   )
 }
 
@@ -88,6 +89,7 @@ fn carry_out(edit game: Game, command: Command) -> Text {
       if not game.signs().has(sign) { fail Refusal.not_drawn_yet(sign) }
       biography.story(game, sign)
     }
+    :spell(text) => spelling.spell(game.past(), text)
     :help => reference.help
     :quit => leave(game)
   }

@@ -29,7 +29,7 @@ test "a slip is explained" {
 
 test "any line gets whole lines in answer, with no control characters" (line: Text) {
   var game = Game.new()
-  text = respond(edit game, each(line, "write {line}", "fish={line}")).text
+  text = respond(edit game, each(line, "write {line}", "fish={line}", "spell {line}")).text
   expect text.ends_with("\n") and text.chars.all(c => c == '\n' or not c.is_unsafe_to_print())
 }
 

@@ -1,0 +1,26 @@
+import ./helpers { game_after }
+import ./language
+
+expect pronounce("Zoë") == "sui" and pronounce("Max") == "maks" and pronounce("O'Hara") == "uala"
+
+test "anything is pronounced in the village's sounds" (text: Text) {
+  expect pronounce(text).bytes.all(sound => language.sounds.has(sound))
+}
+
+test "a name is written in the player's letters" {
+  expect spell(game_after(21).past(), "Ada").lines() == [
+    `The village would say "ata".`,
+    `  .---------.`,
+    `  |         |`,
+    `  | ∀  ↑  ∀ |`,
+    `  |         |`,
+    `  '---------'`,
+    `    a  t  a`,
+  ]
+}
+
+test "it says what can't be written" {
+  expect spell(game_after(10).past(), "Ada Mae")
+    == "The village would say \"ata mai\", but you have no letter yet for t, m or i.\n"
+  expect spell([], "42 !").starts_with("Nobody in the village can pronounce that.")
+}
