@@ -24,6 +24,9 @@ const roles_to_try: List<Role> = [:whole_sound, :first_sound, :hint, :picture]
 
 fn values_for(past: [Tablet], mark: Mark) -> List<Value> {
   claim every value in result { is_allowed(past, mark, value) }
+  claim every value: Value {
+    if is_allowed(past, mark, value) { result.has(value) }
+  }
 
   if mark.lesson is some(role) { return [Value { sign: mark.sign, role }] }
   roles_to_try.map(role => Value { sign: mark.sign, role }).filter(value => knows(past, value))

@@ -12,6 +12,7 @@ import ./signs { Role, Sign, Value }
 // For each word that a value has worked in, where on the shelf it first did, oldest first.
 fn debuts(past: [Tablet], value: Value) -> List<Int> {
   claim every at in result { 0 <= at < past.size and past[at].reading.values.has(value) }
+  claim result.map(at => past[at].reading.word) == words_using(past, value)
 
   words_using(past, value).map(word => {
     past.find_where(tablet => tablet.reading.word == word and tablet.shows(value))

@@ -65,10 +65,16 @@ fn Game.check_only_letters(self, marks: [Mark]) {
   }
 }
 
+spec fn is_one_tablet_later(before: Game, after: Game) -> Bool {
+  size = before.shelf.tablets.size
+  after.shelf.tablets.size == size + 1 and after.shelf.tablets[..size] == before.shelf.tablets
+}
+
 // Writes a tablet for the customer, and returns whether the apprentice read it as they wanted.
 pub fn Game.serve(edit self, marks: [Mark]) -> Bool {
   // A tablet that's refused or misread changes nothing, so it teaches her nothing.
   claim if fails or not result { self == old self }
+  claim if succeeds and result { is_one_tablet_later(old self, self) }
 
   customer = @customer() else fail Refusal.no_customer
   @check_signs_and_lessons(marks)
@@ -83,6 +89,7 @@ pub type Practice = shelved | nothing_new | misread
 // Writes any word, for no customer. The tablet is kept only if it teaches her something.
 pub fn Game.practice(edit self, marks: [Mark], word: Word) -> Practice {
   claim if fails or result != :shelved { self == old self }
+  claim if succeeds and result == :shelved { is_one_tablet_later(old self, self) }
 
   @check_signs_and_lessons(marks)
   :understood(reading) = read_aloud(@past(), marks) else return :misread
