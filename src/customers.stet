@@ -89,6 +89,7 @@ pub const customers: List<Customer> = [
     who: "the salt seller",
     wants: :price,
     request: "The salt seller is tired of haggling. She wants something to point at.",
+    tip: "If a word has too much that's new in it, practice a shorter one first. Type words to see them all, or ask to have Nisaba suggest one.",
     thanks: "She haggles over your fee.",
   },
   Customer {
@@ -155,6 +156,7 @@ pub const customers: List<Customer> = [
     who: "the sea captain",
     wants: :skulmibant,
     request: "The captain has every sound there is in her name. \"I sail at dawn, and I can't learn a heap of pictures. Give me marks that a sailor can scratch.\"",
+    tip: "If a sound has no letter yet, practice it until a sign wears down.",
     thanks: "She copies the ten marks onto her oar. They will be in every port by spring.",
     needs_letters: true,
   },
