@@ -18,3 +18,21 @@
 5. I can't get stuck: whatever I've taught her, I can still serve every customer.
 6. When the last customer leaves, I have a letter for every sound, and each letter's biography tells
    what really happened on my tablets.
+
+## Other rules that a player would notice
+- Every game has the same language and customers, in the same order. Only the player's choices differ.
+- A lesson can give a sign only one of its own four values: its picture, its whole sound, its first
+  sound, or a hint of its kind.
+- A lesson for something that she already knows doesn't count toward the two, and nor does a repeat
+  on the same tablet.
+- A picture is read as a picture only when it stands alone, and then that reading wins.
+- A tablet has at most one hint, which comes last.
+- If a tablet could be more than one word, she doesn't guess, and it fails.
+- A letter can be given an old value by a lesson, but she never adopts that again.
+- Both pictures for a sound can become letters. `spell` uses the older one.
+- Practice counts as recorded use. A practice tablet that teaches her nothing isn't shelved.
+- The last two customers take letters alone.
+- The script is named for its two oldest letters. Leaving early, by `quit` or the end of the input,
+  shows the letters so far.
+- `spell` uses the village's nearest sounds, drops what has none, and records nothing.
+- Commands that are piped in are echoed, so that the output reads as a transcript.
