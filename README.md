@@ -36,8 +36,8 @@ Two pictures begin with each of the ten sounds, and you choose which to wear dow
 old tablet off the shelf, `script` tells your letters' lives, and `spell Ada` writes a name in them.
 
 ## What's proved
-- Each value that Nisaba reads a sign with is the lesson given for it, or else the sign's picture or
-  a use that is on shelved tablets for two different words.
+- When Nisaba reads a tablet as a word, or stumbles through one, each sign has the value of its
+  lesson, or else its picture or a use that is on shelved tablets for two different words.
 - A sign is a letter exactly when its first sound is on shelved tablets for three different words.
   It then stays one, and she reads it no other way without a lesson.
 - A tablet is shelved only if she reads it as it was meant. One that's refused or misread changes
@@ -46,8 +46,9 @@ old tablet off the shelf, `script` tells your letters' lives, and `spell Ada` wr
   the same values.
 
 ## What's only tested
-- That the values she picks sound out the word, and that she finds every word that a tablet could
-  say. This is compared with a plain model, on tablets of up to three signs.
+- That the values she picks sound out the word, and that she finds just the words that a tablet
+  could say, as when she's torn between two. This is compared with a plain model, on tablets of up
+  to three signs.
 - That no way of playing gets you stuck, that her advice works, and that a finished game has a letter
   for every sound. Dozens of randomly played games check these.
 - The limit on lessons, the parsing of commands, and all that's printed, including the drawings and

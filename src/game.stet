@@ -65,16 +65,23 @@ fn Game.check_only_letters(self, marks: [Mark]) {
   }
 }
 
-spec fn is_one_tablet_later(before: Game, after: Game) -> Bool {
+// The shelf is as it was, with one more tablet, which has these marks and was read as this word.
+spec fn adds_tablet(before: Game, after: Game, marks: [Mark], word: Word) -> Bool {
   size = before.shelf.tablets.size
-  after.shelf.tablets.size == size + 1 and after.shelf.tablets[..size] == before.shelf.tablets
+  tablets = after.shelf.tablets
+  tablets.size == size + 1
+    and tablets[..size] == before.shelf.tablets
+    and tablets[size].marks == marks
+    and tablets[size].reading.word == word
 }
 
 // Writes a tablet for the customer, and returns whether the apprentice read it as they wanted.
 pub fn Game.serve(edit self, marks: [Mark]) -> Bool {
   // A tablet that's refused or misread changes nothing, so it teaches her nothing.
   claim if fails or not result { self == old self }
-  claim if succeeds and result { is_one_tablet_later(old self, self) }
+  claim if succeeds and result {
+    (old self).customer() is some(waiting) and adds_tablet(old self, self, marks, waiting.wants)
+  }
 
   customer = @customer() else fail Refusal.no_customer
   @check_signs_and_lessons(marks)
@@ -89,7 +96,7 @@ pub type Practice = shelved | nothing_new | misread
 // Writes any word, for no customer. The tablet is kept only if it teaches her something.
 pub fn Game.practice(edit self, marks: [Mark], word: Word) -> Practice {
   claim if fails or result != :shelved { self == old self }
-  claim if succeeds and result == :shelved { is_one_tablet_later(old self, self) }
+  claim if succeeds and result == :shelved { adds_tablet(old self, self, marks, word) }
 
   @check_signs_and_lessons(marks)
   :understood(reading) = read_aloud(@past(), marks) else return :misread
