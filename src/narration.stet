@@ -31,9 +31,10 @@ pub fn pictures(signs: [Sign]) -> Text {
 }
 
 fn palette_row(title: Str, values: [Value]) -> Text {
+  if values.is_empty() { return "" }
   margin = " ".repeat(12)
   rows = paragraph(values.map(value => value.lesson()).join(" "), margin)
-  if rows.is_empty() { "" } else { "  {title}".pad_end(margin.size) + rows[margin.size..] }
+  "  {title}".pad_end(margin.size) + rows[margin.size..]
 }
 
 // What there is to write with, and how much of it the apprentice has taken in.

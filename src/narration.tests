@@ -29,6 +29,11 @@ test "the palette sorts uses by how well she knows them" {
   expect not palette(game_after(10)).contains("ox=alu")
 }
 
+test "the palette leaves out a row that has nothing in it" {
+  expect palette(Game.new()) == "  Pictures  ox=alu fish=ka woman=ma star=ni jar=tu\n"
+  expect palette(game_after(2)).lines()[2..] == ["  Noticed   fish=ka star=ni"]
+}
+
 expect task(customers[10]) == "Write the name Balat."
 expect task(customers[3]) == `Write "ka" (debt). Its kind is goods, and it sounds just like "fish".`
 expect task(customers[20]) == "Write the name Nisaba, in letters alone."
