@@ -19,6 +19,41 @@ pub spec fn are_allowed(past: [Tablet], marks: [Mark], values: [Value]) -> Bool 
   values.size == marks.size and every i in 0..marks.size { is_allowed(past, marks[i], values[i]) }
 }
 
+// What's heard when these values are read out, one after another.
+pub spec fn spoken(values: [Value]) -> [u8] {
+  [first, ..] = values else return []
+  whole = first.sign.word.sounds.bytes
+  sounds = match first.role {
+    :picture | :whole_sound => whole
+    :first_sound => whole.first_items(1)
+    :hint => []
+  }
+
+  sounds + spoken(values[1..])
+}
+
+// There's no picture among the values, and a hint is the last of them, and of the word's kind.
+pub spec fn are_in_place(values: [Value], word: Word) -> Bool {
+  every at, value in values {
+    value.role != :picture
+      and if value.role == :hint { at == values.size - 1 and value.sign.word.kind == word.kind }
+  }
+}
+
+pub spec fn says(values: [Value], word: Word) -> Bool {
+  are_in_place(values, word) and spoken(values) == word.sounds.bytes
+}
+
+// There's some way to sound the marks out as this word, with values that she's allowed.
+pub spec fn could_say(past: [Tablet], marks: [Mark], word: Word) -> Bool {
+  any values: List<Value> { are_allowed(past, marks, values) and says(values, word) }
+}
+
+// The tablet has just one sign, and she's allowed to take it for a picture.
+pub spec fn is_lone_picture(past: [Tablet], marks: [Mark]) -> Bool {
+  marks.size == 1 and is_allowed(past, marks[0], Value { sign: marks[0].sign, role: :picture })
+}
+
 // She tries to sound a sign out before she falls back on what it shows.
 const roles_to_try: List<Role> = [:whole_sound, :first_sound, :hint, :picture]
 
@@ -32,18 +67,38 @@ fn values_for(past: [Tablet], mark: Mark) -> List<Value> {
   roles_to_try.map(role => Value { sign: mark.sign, role }).filter(value => knows(past, value))
 }
 
+spec fn are_picked_from(choices: [List<Value>], values: [Value]) -> Bool {
+  values.size == choices.size and every i in 0..choices.size { choices[i].has(values[i]) }
+}
+
+spec fn is_answer(choices: [List<Value>], word: Word, rest: [u8], values: [Value]) -> Bool {
+  are_picked_from(choices, values) and are_in_place(values, word) and spoken(values) == rest
+}
+
 // Picks one value from each list of choices, so that together they say `rest`, which is the end of
 // the word. Only the last may be a hint. The depth is limited by the length of the word.
 fn sound_out(choices: [List<Value>], word: Word, rest: Str) -> List<Value>? {
-  claim if result is some(values) {
-    values.size == choices.size and every i in 0..choices.size { choices[i].has(values[i]) }
+  claim match result {
+    some(values) => is_answer(choices, word, rest, values)
+    none => every values: List<Value> { not is_answer(choices, word, rest, values) }
   }
 
   if choices.is_empty() {
     return if rest.is_empty() { List<Value>() } else { none }
   }
 
-  for value in choices[0] {
+  for at, value in choices[0] {
+    invariant every values: List<Value> {
+      if is_answer(choices, word, rest, values) { not choices[0][..at].has(values[0]) }
+    }
+
+    prove every values: List<Value> {
+      if is_answer(choices, word, rest, values) and values[0] == value {
+        rest.starts_with(value.sounds())
+          and is_answer(choices[1..], word, rest.bytes[value.sounds().size..], values[1..])
+      }
+    }
+
     is_possible = match value.role {
       :picture => false
       :whole_sound | :first_sound => true
@@ -64,6 +119,32 @@ pub fn read_aloud(past: [Tablet], marks: [Mark]) -> Outcome {
   claim if result is :understood(reading) { are_allowed(past, marks, reading.values) }
   claim if result is :puzzled(attempt) { are_allowed(past, marks, attempt) }
 
+  // A picture that stands alone means what it shows, and any other reading sounds out its word.
+  claim if is_lone_picture(past, marks) {
+    result is :understood(reading)
+      and reading.word == marks[0].sign.word
+      and reading.values[0].role == :picture
+  } else if result is :understood(reading) {
+    says(reading.values, reading.word)
+  }
+
+  // She finds just the words that the marks could say, and is torn only between different ones.
+  claim if not is_lone_picture(past, marks) {
+    every word: Word {
+      could_say(past, marks, word) == match result {
+        :understood(reading) => word == reading.word
+        :torn(words) => words.has(word)
+        :puzzled(_) => false
+      }
+    }
+  }
+
+  claim if result is :torn(words) {
+    words.size >= 2 and every i in 0..words.size {
+      every j in 0..i { words[i] != words[j] }
+    }
+  }
+
   choices = marks.map(mark => values_for(past, mark))
 
   // A picture that stands alone means what it shows.
@@ -71,8 +152,29 @@ pub fn read_aloud(past: [Tablet], marks: [Mark]) -> Outcome {
     return :understood(Reading { word: picture.sign.word, values: [picture] })
   }
 
+  prove every values: List<Value> {
+    are_allowed(past, marks, values) == are_picked_from(choices, values)
+  }
+
   var readings = List<Reading>()
-  for word in Word.all {
+  for at, word in Word.all {
+    invariant every reading in readings {
+      Int(reading.word) < at
+        and are_allowed(past, marks, reading.values)
+        and says(reading.values, reading.word)
+    }
+
+    invariant every i in 0..readings.size {
+      every j in 0..i { Int(readings[j].word) < Int(readings[i].word) }
+    }
+
+    invariant every other: Word {
+      if Int(other) < at and could_say(past, marks, other) {
+        any reading in readings { reading.word == other }
+      }
+    }
+
+    prove Int(word) == at
     if sound_out(choices, word, word.sounds) is some(values) {
       readings.push(Reading { word, values })
     }

@@ -1,4 +1,5 @@
-import ./helpers { marks, taught }
+import random
+import ./helpers { every_value, marks, random_spelling, taught }
 import ./signs { Sign }
 
 fn heard(past: [Tablet], text: Str) -> Text {
@@ -81,12 +82,7 @@ fn model_says(values: [Value], word: Word) -> Bool {
   spoken == word.sounds
 }
 
-test "every short tablet reads as a plain model says" {
-  past = taught("fish=ka fish=k woman=ma woman=hint mouth=sa mouth=s jar=tu jar=t jar=hint", 2)
-    + taught("star=ni star=hint", 2)
-    + taught("ox=a", 3)
-  choices = marks("fish woman mouth jar star ox hand hand=ku star=n ox=picture boat=hint")
-  written = List.filled_by(each(1..=3), _ => choices[each(0..choices.size)])
+fn expect_model_reading(past: [Tablet], written: [Mark]) {
   expected = model_words(past, written)
   match read_aloud(past, written) {
     :understood(reading) => {
@@ -95,5 +91,30 @@ test "every short tablet reads as a plain model says" {
     }
     :torn(words) => expect words == expected and words.size > 1
     :puzzled(_) => expect expected.is_empty()
+  }
+}
+
+test "every short tablet reads as a plain model says" {
+  past = taught("fish=ka fish=k woman=ma woman=hint mouth=sa mouth=s jar=tu jar=t jar=hint", 2)
+    + taught("star=ni star=hint", 2)
+    + taught("ox=a", 3)
+  choices = marks("fish woman mouth jar star ox hand hand=ku star=n ox=picture boat=hint")
+  expect_model_reading(past, List.filled_by(each(1..=3), _ => choices[each(0..choices.size)]))
+}
+
+// Each value has worked in no word, or in up to three.
+fn random_past(edit rng: random.Rng) -> List<Tablet> {
+  every_value().flat_map(value => taught(value.lesson(), rng.below(4)))
+}
+
+test "a tablet as long as any word reads as the model says, whatever she has learned" (seed: u64) {
+  var rng = random.new(seed)
+  past = random_past(edit rng)
+  for word in Word.all {
+    spelling = random_spelling(edit rng, word, Sign.all) else panic("each sound has a sign")
+    expect_model_reading(past, spelling.map(value => {
+      is_taught = not knows(past, value) or rng.below(4) == 0
+      Mark { sign: value.sign, lesson: if is_taught { value.role } else { none } }
+    }))
   }
 }

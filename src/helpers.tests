@@ -1,8 +1,9 @@
+import random
 import ./commands
 import ./conventions { Mark, Reading, Tablet }
 import ./game { Game }
 import ./language { Word }
-import ./signs { Value }
+import ./signs { Role, Sign, Value }
 
 // Makes marks from text such as "fish=ka star".
 pub fn marks(text: Str) -> List<Mark> {
@@ -14,6 +15,31 @@ pub fn taught(lessons: Str, times: Size) -> List<Tablet> {
   values =
     marks(lessons).filter_map(mark => mark.lesson.map(role => Value { sign: mark.sign, role }))
   Word.all[..times].map(word => Tablet { marks: [], reading: Reading { word, values } })
+}
+
+pub fn every_value() -> List<Value> {
+  Sign.all.flat_map(sign => Role.all.map(role => Value { sign, role }))
+}
+
+// Some way to sound the word out with these signs, at times with a hint, which may be a wrong one.
+pub fn random_spelling(edit rng: random.Rng, word: Word, signs: [Sign]) -> List<Value>? {
+  usable = every_value().filter(value => signs.has(value.sign))
+  var spelling = List<Value>(), said = ""
+  while said != word.sounds {
+    value = try rng.choice(usable.filter(next => {
+      next.role is :whole_sound | :first_sound and word.sounds.starts_with(said + next.sounds())
+    }))
+
+    spelling.push(value)
+    said.add(value.sounds())
+  }
+
+  hints = usable.filter(value => {
+    value.role == :hint and (value.sign.word.kind == word.kind or rng.below(20) == 0)
+  })
+
+  if rng.below(3) == 0 and rng.choice(hints) is some(hint) { spelling.push(hint) }
+  spelling
 }
 
 // A tablet for each customer in turn.
