@@ -65,9 +65,13 @@ spec fn worked_in_three_words(past: [Tablet], value: Value) -> Bool {
   }
 }
 
+pub spec fn has_shrunk(past: [Tablet], sign: Sign) -> Bool {
+  worked_in_three_words(past, Value { sign, role: :first_sound })
+}
+
 // Whether the sign has shrunk to its first sound.
 pub fn is_letter(past: [Tablet], sign: Sign) -> Bool {
-  claim result == worked_in_three_words(past, Value { sign, role: :first_sound })
+  claim result == has_shrunk(past, sign)
 
   words_using(past, Value { sign, role: :first_sound }).size >= words_to_shrink
 }
@@ -89,21 +93,34 @@ pub fn knows(past: [Tablet], value: Value) -> Bool {
 
 // Whether reading this value in this word would bring her closer to adopting it, or to a letter.
 pub fn is_progress(past: [Tablet], value: Value, word: Word) -> Bool {
+  claim result == teaches(past, value, word)
+
   if value.role == :picture or is_letter(past, value.sign) { return false }
   is_settled = value.role != :first_sound and is_adopted(past, value)
   not is_settled and not words_using(past, value).has(word)
 }
 
 pub spec fn is_known(past: [Tablet], value: Value) -> Bool {
-  if worked_in_three_words(past, Value { sign: value.sign, role: :first_sound }) {
+  if has_shrunk(past, value.sign) {
     value.role == :first_sound
   } else {
     value.role == :picture or worked_in_two_words(past, value)
   }
 }
 
-pub proof fn a_letter_stays_a_letter(past: [Tablet], later: [Tablet], sign: Sign) {
-  claim if is_letter(past, sign) {
-    worked_in_three_words(past + later, Value { sign, role: :first_sound })
+pub spec fn worked_in(past: [Tablet], value: Value, word: Word) -> Bool {
+  any tablet in past {
+    tablet.reading.word == word and tablet.reading.values.has(value)
   }
+}
+
+// The word is a new one for this value, which she has yet to adopt, or to wear down into a letter.
+pub spec fn teaches(past: [Tablet], value: Value, word: Word) -> Bool {
+  not has_shrunk(past, value.sign)
+    and (value.role == :first_sound or not is_known(past, value))
+    and not worked_in(past, value, word)
+}
+
+pub proof fn a_letter_stays_a_letter(past: [Tablet], later: [Tablet], sign: Sign) {
+  claim if is_letter(past, sign) { has_shrunk(past + later, sign) }
 }

@@ -1,6 +1,6 @@
 // The state of a game, and the rules for what the scribe may write.
 import ./apprentice { read_aloud }
-import ./conventions { Mark, Tablet, is_letter, is_progress, knows }
+import ./conventions { Mark, Tablet, has_shrunk, is_known, is_letter, is_progress, knows, teaches }
 import ./customers { Customer, customers, first_signs }
 import ./language { Word }
 import ./shelf { Shelf }
@@ -32,20 +32,97 @@ pub fn Game.customer(self) -> Customer? { customers.get(@served()) }
 // Who asked for the tablet at this place on the shelf, unless it was practice.
 pub fn Game.customer_of(self, at: Int) -> Customer? { customers[try @receipts.find(at)] }
 
+// The scribe started with this sign, or gained it from one of the first `served` customers.
+pub spec fn is_drawn(served: Int, sign: Sign) -> Bool {
+  first_signs.has(sign)
+    or any at, customer in customers { at < served and customer.new_signs.has(sign) }
+}
+
 pub fn Game.signs(self) -> List<Sign> {
-  gained = customers[..@served()].flat_map(customer => customer.new_signs)
-  Sign.all.filter(sign => first_signs.has(sign) or gained.has(sign))
+  claim every sign: Sign { result.has(sign) == is_drawn(@served(), sign) }
+
+  served = customers[..@served()]
+  Sign.all.filter(
+    sign => first_signs.has(sign) or served.any(customer => customer.new_signs.has(sign))
+  )
+}
+
+spec fn is_new_lesson(past: [Tablet], mark: Mark) -> Bool {
+  mark.lesson is some(role) and not is_known(past, Value { sign: mark.sign, role })
+}
+
+pub spec fn has_three_new_lessons(past: [Tablet], marks: [Mark]) -> Bool {
+  any a in marks {
+    any b in marks {
+      any c in marks {
+        is_new_lesson(past, a)
+          and is_new_lesson(past, b)
+          and is_new_lesson(past, c)
+          and a != b
+          and a != c
+          and b != c
+      }
+    }
+  }
 }
 
 // The different values that these marks teach, and that she doesn't know yet.
 pub fn new_lessons(past: [Tablet], marks: [Mark]) -> List<Value> {
+  claim every value: Value {
+    result.has(value)
+      == (marks.has(Mark { sign: value.sign, lesson: value.role }) and not is_known(past, value))
+  }
+
+  claim every i in 0..result.size {
+    every j in 0..i { result[i] != result[j] }
+  }
+
+  claim (result.size > 2) == has_three_new_lessons(past, marks)
+
   var lessons = List<Value>()
   for mark in marks {
     value = Value { sign: mark.sign, role: mark.lesson else continue }
     if not knows(past, value) { lessons.push_unique(value) }
   }
 
+  spec taught = lessons.map(value => Mark { sign: value.sign, lesson: value.role })
+  prove every mark in taught { marks.has(mark) and is_new_lesson(past, mark) }
+  prove if lessons.size > 2 {
+    taught[0] != taught[1] and taught[0] != taught[2] and taught[1] != taught[2]
+  }
+
   lessons
+}
+
+// Each sign can be drawn by now, and there are at most two new lessons.
+pub spec fn is_writable(game: Game, marks: [Mark]) -> Bool {
+  (every mark in marks { is_drawn(game.served(), mark.sign) })
+    and not has_three_new_lessons(game.past(), marks)
+}
+
+// The sign has worn down, and no lesson gives it one of its old values.
+pub spec fn is_plain_letter(past: [Tablet], mark: Mark) -> Bool {
+  has_shrunk(past, mark.sign) and (mark.lesson is none or mark.lesson == :first_sound)
+}
+
+pub spec fn is_fit_for(customer: Customer, game: Game, marks: [Mark]) -> Bool {
+  is_writable(game, marks)
+    and if customer.needs_letters {
+      every mark in marks { is_plain_letter(game.past(), mark) }
+    }
+}
+
+// The reason that's given for a refusal is true.
+spec fn is_true_reason(refusal: Refusal, game: Game, marks: [Mark]) -> Bool {
+  match refusal {
+    :not_drawn_yet(sign) => not is_drawn(game.served(), sign)
+      and any mark in marks { mark.sign == sign }
+    :too_many_lessons(_) => has_three_new_lessons(game.past(), marks)
+    :not_a_letter(sign) => any mark in marks {
+      mark.sign == sign and not is_plain_letter(game.past(), mark)
+    }
+    :no_customer => game.customer() is none
+  }
 }
 
 fn Game.check_signs_and_lessons(self, marks: [Mark]) {
@@ -77,11 +154,24 @@ spec fn adds_tablet(before: Game, after: Game, marks: [Mark], word: Word) -> Boo
 
 // Writes a tablet for the customer, and returns whether the apprentice read it as they wanted.
 pub fn Game.serve(edit self, marks: [Mark]) -> Bool {
+  // A tablet is refused only if it breaks a rule, and it serves exactly when she reads it right.
+  claim succeeds
+    == ((old self).customer() is some(waiting) and is_fit_for(waiting, old self, marks))
+  claim if fails Refusal(refusal) { is_true_reason(refusal, old self, marks) }
+  claim if succeeds and (old self).customer() is some(waiting) {
+    result
+      == (read_aloud((old self).past(), marks) is :understood(reading)
+        and reading.word == waiting.wants)
+  }
+
   // A tablet that's refused or misread changes nothing, so it teaches her nothing.
   claim if fails or not result { self == old self }
   claim if succeeds and result {
     (old self).customer() is some(waiting) and adds_tablet(old self, self, marks, waiting.wants)
   }
+
+  // The next customer comes, and the new tablet is on record as the last one's.
+  claim if succeeds and result { @receipts == old @receipts + [(old self).past().size] }
 
   customer = @customer() else fail Refusal.no_customer
   @check_signs_and_lessons(marks)
@@ -95,8 +185,24 @@ pub type Practice = shelved | nothing_new | misread
 
 // Writes any word, for no customer. The tablet is kept only if it teaches her something.
 pub fn Game.practice(edit self, marks: [Mark], word: Word) -> Practice {
+  claim succeeds == is_writable(old self, marks)
+  claim if fails Refusal(refusal) { is_true_reason(refusal, old self, marks) }
+  claim if succeeds {
+    if read_aloud((old self).past(), marks) is :understood(reading) and reading.word == word {
+      result
+        == if any value in reading.values { teaches((old self).past(), value, word) } {
+          :shelved
+        } else {
+          :nothing_new
+        }
+    } else {
+      result == :misread
+    }
+  }
+
   claim if fails or result != :shelved { self == old self }
   claim if succeeds and result == :shelved { adds_tablet(old self, self, marks, word) }
+  claim @receipts == old @receipts
 
   @check_signs_and_lessons(marks)
   :understood(reading) = read_aloud(@past(), marks) else return :misread

@@ -22,6 +22,16 @@ test "a sign can't be used before it's drawn" {
   expect game.serve(marks("boat")) fails :not_drawn_yet(:boat)
 }
 
+test "each sign can be used from the customer after the one who brings it" {
+  for served, customer in customers {
+    for sign in customer.new_signs {
+      var before = game_after(served), after = game_after(served + 1)
+      expect before.practice([Mark { sign }], sign.word) fails Refusal.not_drawn_yet(sign)
+      expect after.practice([Mark { sign }], sign.word) == :nothing_new
+    }
+  }
+}
+
 test "she takes two new lessons on a tablet" {
   var game = game_after(1)
   expect game.serve(marks("fish=ka star=ni man=hint")) fails :too_many_lessons(_)
@@ -49,6 +59,7 @@ test "practice teaches her, and serves nobody" {
 test "practice that's wrong or teaches nothing isn't kept" {
   var game = game_after(2)
   expect game.practice(marks("star=ni fish=ka"), :goat) == :misread
+  expect game.practice(marks("fish=ka"), :debt) == :misread
   expect game.practice(marks("fish=ka star=ni"), :kani) == :nothing_new
   expect game.practice(marks("ox"), :ox) == :nothing_new
   expect game.practice(marks("jar=t ox=a woman=m"), :seed) fails :too_many_lessons(_)
