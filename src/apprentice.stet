@@ -115,18 +115,20 @@ fn sound_out(choices: [List<Value>], word: Word, rest: Str) -> List<Value>? {
   none
 }
 
-pub fn read_aloud(past: [Tablet], marks: [Mark]) -> Outcome {
-  claim if result is :understood(reading) { are_allowed(past, marks, reading.values) }
-  claim if result is :puzzled(attempt) { are_allowed(past, marks, attempt) }
+// A picture that stands alone means what it shows, and any other reading sounds out its word.
+pub spec fn is_fair_reading(past: [Tablet], marks: [Mark], reading: Reading) -> Bool {
+  are_allowed(past, marks, reading.values)
+    and if is_lone_picture(past, marks) {
+      reading.values[0].role == :picture and reading.word == marks[0].sign.word
+    } else {
+      says(reading.values, reading.word)
+    }
+}
 
-  // A picture that stands alone means what it shows, and any other reading sounds out its word.
-  claim if is_lone_picture(past, marks) {
-    result is :understood(reading)
-      and reading.word == marks[0].sign.word
-      and reading.values[0].role == :picture
-  } else if result is :understood(reading) {
-    says(reading.values, reading.word)
-  }
+pub fn read_aloud(past: [Tablet], marks: [Mark]) -> Outcome {
+  claim if result is :understood(reading) { is_fair_reading(past, marks, reading) }
+  claim if result is :puzzled(attempt) { are_allowed(past, marks, attempt) }
+  claim if is_lone_picture(past, marks) { result is :understood(_) }
 
   // She finds just the words that the marks could say, and is torn only between different ones.
   claim if not is_lone_picture(past, marks) {

@@ -1,8 +1,8 @@
 // The state of a game, and the rules for what the scribe may write.
-import ./apprentice { read_aloud }
+import ./apprentice { is_fair_reading, read_aloud, spoken }
 import ./conventions { Mark, Tablet, has_shrunk, is_known, is_letter, is_progress, knows, teaches }
 import ./customers { Customer, customers, first_signs }
-import ./language { Word }
+import ./language { Word, sounds }
 import ./shelf { Shelf }
 import ./signs { Sign, Value }
 
@@ -12,6 +12,18 @@ pub const max_new_lessons = 2
 pub type Game {
   pub readonly shelf: Shelf,
   receipts: List<Int>,  // Where on the shelf each served customer's tablet is.
+}
+  // Each served customer has a tablet of their own, which says the word that they asked for.
+  claim @receipts.size <= customers.size
+    and every turn, at in @receipts { is_receipt(@shelf.tablets, at, customers[turn]) }
+  claim every i in 0..@receipts.size {
+    every j in 0..i { @receipts[j] < @receipts[i] }
+  }
+
+spec fn is_receipt(tablets: [Tablet], at: Int, customer: Customer) -> Bool {
+  0 <= at < tablets.size
+    and tablets[at].reading.word == customer.wants
+    and if customer.needs_letters { are_letters(tablets[..at], tablets[at].marks) }
 }
 
 // Why a tablet isn't even handed to the apprentice.
@@ -30,7 +42,11 @@ pub fn Game.served(self) -> Int { @receipts.size }
 pub fn Game.customer(self) -> Customer? { customers.get(@served()) }
 
 // Who asked for the tablet at this place on the shelf, unless it was practice.
-pub fn Game.customer_of(self, at: Int) -> Customer? { customers[try @receipts.find(at)] }
+pub fn Game.customer_of(self, at: Int) -> Customer? {
+  claim if result is some(customer) { is_receipt(@past(), at, customer) }
+
+  customers[try @receipts.find(at)]
+}
 
 // The scribe started with this sign, or gained it from one of the first `served` customers.
 pub spec fn is_drawn(served: Int, sign: Sign) -> Bool {
@@ -52,6 +68,7 @@ spec fn is_new_lesson(past: [Tablet], mark: Mark) -> Bool {
 }
 
 pub spec fn has_three_new_lessons(past: [Tablet], marks: [Mark]) -> Bool {
+  opaque
   any a in marks {
     any b in marks {
       any c in marks {
@@ -105,11 +122,13 @@ pub spec fn is_plain_letter(past: [Tablet], mark: Mark) -> Bool {
   has_shrunk(past, mark.sign) and (mark.lesson is none or mark.lesson == :first_sound)
 }
 
+pub spec fn are_letters(past: [Tablet], marks: [Mark]) -> Bool {
+  opaque
+  every mark in marks { is_plain_letter(past, mark) }
+}
+
 pub spec fn is_fit_for(customer: Customer, game: Game, marks: [Mark]) -> Bool {
-  is_writable(game, marks)
-    and if customer.needs_letters {
-      every mark in marks { is_plain_letter(game.past(), mark) }
-    }
+  is_writable(game, marks) and if customer.needs_letters { are_letters(game.past(), marks) }
 }
 
 // The reason that's given for a refusal is true.
@@ -126,6 +145,9 @@ spec fn is_true_reason(refusal: Refusal, game: Game, marks: [Mark]) -> Bool {
 }
 
 fn Game.check_signs_and_lessons(self, marks: [Mark]) {
+  claim succeeds == is_writable(self, marks)
+  claim if fails Refusal(refusal) { is_true_reason(refusal, self, marks) }
+
   drawn = @signs()
   for mark in marks {
     if not drawn.has(mark.sign) { fail Refusal.not_drawn_yet(mark.sign) }
@@ -136,6 +158,9 @@ fn Game.check_signs_and_lessons(self, marks: [Mark]) {
 }
 
 fn Game.check_only_letters(self, marks: [Mark]) {
+  claim succeeds == are_letters(@past(), marks)
+  claim if fails Refusal(refusal) { is_true_reason(refusal, self, marks) }
+
   for mark in marks {
     is_plain = mark.lesson is none or mark.lesson == :first_sound
     if not (is_plain and is_letter(@past(), mark.sign)) { fail Refusal.not_a_letter(mark.sign) }
@@ -150,6 +175,11 @@ spec fn adds_tablet(before: Game, after: Game, marks: [Mark], word: Word) -> Boo
     and tablets[..size] == before.shelf.tablets
     and tablets[size].marks == marks
     and tablets[size].reading.word == word
+}
+
+// Each earlier tablet is still for the same customer, or still for none.
+spec fn keeps_occasions(before: Game, after: Game) -> Bool {
+  every at in 0..before.past().size { after.customer_of(at) == before.customer_of(at) }
 }
 
 // Writes a tablet for the customer, and returns whether the apprentice read it as they wanted.
@@ -171,7 +201,11 @@ pub fn Game.serve(edit self, marks: [Mark]) -> Bool {
   }
 
   // The next customer comes, and the new tablet is on record as the last one's.
-  claim if succeeds and result { @receipts == old @receipts + [(old self).past().size] }
+  claim if succeeds and result {
+    @served() == (old self).served() + 1
+      and @customer_of((old self).past().size) == (old self).customer()
+      and keeps_occasions(old self, self)
+  }
 
   customer = @customer() else fail Refusal.no_customer
   @check_signs_and_lessons(marks)
@@ -202,11 +236,56 @@ pub fn Game.practice(edit self, marks: [Mark], word: Word) -> Practice {
 
   claim if fails or result != :shelved { self == old self }
   claim if succeeds and result == :shelved { adds_tablet(old self, self, marks, word) }
-  claim @receipts == old @receipts
+
+  // Practice serves nobody, and is on record as nobody's.
+  claim @served() == (old self).served()
+    and @customer_of((old self).past().size) is none
+    and keeps_occasions(old self, self)
 
   @check_signs_and_lessons(marks)
   :understood(reading) = read_aloud(@past(), marks) else return :misread
   if reading.word != word { return :misread }
   if not reading.values.any(value => is_progress(@past(), value, word)) { return :nothing_new }
   if @shelf.keep(marks, word) { :shelved } else { panic("she read the same marks differently") }
+}
+
+fn has_every_sound(customer: Customer) -> Bool {
+  customer.needs_letters and sounds.bytes.all(sound => customer.wants.sounds.has(sound))
+}
+
+// The build works this out, so the proof below fails if the story loses its sea captain.
+const needs_every_sound = customers.any(customer => has_every_sound(customer))
+
+pub proof fn a_finished_game_has_a_letter_for_every_sound(game: Game) {
+  require game.customer() is none
+  claim every sound in sounds.bytes {
+    any sign: Sign {
+      sign.word.sounds[0] == sound and has_shrunk(game.past(), sign)
+    }
+  }
+
+  prove needs_every_sound
+
+  // That customer's tablet is in letters alone, and sounds out a word that has every sound.
+  turn = customers.find_where(customer => has_every_sound(customer)) else return
+  at = game.receipts[turn]
+  (before, tablet) = (game.past()[..at], game.past()[at])
+  prove is_fair_reading(before, tablet.marks, tablet.reading)
+  prove every mark in tablet.marks { is_plain_letter(before, mark) }
+  prove every value in tablet.reading.values {
+    value.role == :first_sound and has_shrunk(before, value.sign)
+  }
+
+  prove every value in tablet.reading.values { has_shrunk(game.past(), value.sign) }
+  prove spoken(tablet.reading.values) == customers[turn].wants.sounds.bytes
+  each_sound_is_from_a_letter(tablet.reading.values)
+}
+
+proof fn each_sound_is_from_a_letter(values: [Value]) {
+  require every value in values { value.role == :first_sound }
+  claim every sound in spoken(values) {
+    any value in values { value.sign.word.sounds[0] == sound }
+  }
+
+  if values.size > 0 { each_sound_is_from_a_letter(values[1..]) }
 }

@@ -1,6 +1,6 @@
 // The tablets that worked, oldest first. They are the village's records, and all that the
 // apprentice learns from.
-import ./apprentice { Outcome, read_aloud }
+import ./apprentice { Outcome, is_fair_reading, read_aloud }
 import ./conventions { Mark, Tablet }
 import ./language { Word }
 
@@ -8,6 +8,10 @@ pub type Shelf { pub readonly tablets: List<Tablet> = [] }
   // Under the conventions of its own day, each tablet reads as it did when it was written.
   claim every at, tablet in @tablets {
     read_aloud(@tablets[..at], tablet.marks) == :understood(tablet.reading)
+  }
+  // The values on record were allowed on that day, and they sound out the word, or picture it.
+  claim every at, tablet in @tablets {
+    is_fair_reading(@tablets[..at], tablet.marks, tablet.reading)
   }
   // No tablet is ever changed or taken away.
   claim every method {
