@@ -2,11 +2,9 @@
 import ./apprentice { read_aloud }
 import ./conventions { Mark, Tablet, is_letter, is_progress, knows, words_using }
 import ./customers { Customer, customers }
-import ./game { Game, max_new_lessons }
+import ./game { Game, Move, max_new_lessons }
 import ./language { Word, words_that_sound_like }
 import ./signs { Role, Value }
-
-pub type Advice = write(List<Mark>) | practice(Word, List<Mark>)
 
 // The values that a spelling may use, and those of them that need no lesson.
 type Toolkit { values: List<Value>, known: Set<Value> }
@@ -87,7 +85,7 @@ fn missing_sounds(word: Word, tools: Toolkit, is_ready: fn(Value) -> Bool) -> Li
     .filter(sound => not ready.any(value => value.sounds() == sound))
 }
 
-fn tablet_for(game: Game, customer: Customer) -> Advice? {
+fn tablet_for(game: Game, customer: Customer) -> Move? {
   (past, word) = (game.past(), customer.wants)
   tools = Toolkit.new(game, customer.needs_letters)
   wanted = missing_sounds(word, tools, value => is_letter(past, value.sign))
@@ -100,7 +98,7 @@ fn tablet_for(game: Game, customer: Customer) -> Advice? {
 }
 
 // A word to practice, which brings her closer to a first sound that the customer's word lacks.
-fn exercise_for(game: Game, customer: Customer) -> Advice? {
+fn exercise_for(game: Game, customer: Customer) -> Move? {
   past = game.past()
   tools = Toolkit.new(game, only_letters: false)
   wanted = missing_sounds(customer.wants, tools, value => {
@@ -119,7 +117,7 @@ fn exercise_for(game: Game, customer: Customer) -> Advice? {
   :practice(word, marks_for(past, spelling))
 }
 
-pub fn advise(game: Game, customer: Customer) -> Advice {
+pub fn advise(game: Game, customer: Customer) -> Move {
   tablet_for(game, customer)
     else exercise_for(game, customer)
     else panic("every sound can be practiced by the time that a customer needs it")

@@ -3,9 +3,9 @@ import ./helpers { game_after, marks }
 import ./language
 import ./signs { Sign }
 
-expect advise(game_after(0), customers[0]) == Advice.write(marks("ox"))
+expect advise(game_after(0), customers[0]) == Move.write(marks("ox"))
 expect advise(game_after(3), customers[3]) is :write([first, _]) and first.lesson == :whole_sound
-expect advise(game_after(20), customers[20]) == Advice.write(marks("snake eye barley ox house ox"))
+expect advise(game_after(20), customers[20]) == Move.write(marks("snake eye barley ox house ox"))
 
 // Takes one piece of advice, which has to work.
 fn follow_advice(edit game: Game, customer: Customer) {

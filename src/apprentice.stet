@@ -115,6 +115,53 @@ fn sound_out(choices: [List<Value>], word: Word, rest: Str) -> List<Value>? {
   none
 }
 
+spec fn has_answer(choices: [List<Value>], word: Word) -> Bool {
+  any values: List<Value> { are_picked_from(choices, values) and says(values, word) }
+}
+
+// One reading for each word that the choices could say, in the order of the vocabulary.
+fn readings_from(choices: [List<Value>]) -> List<Reading> {
+  claim every reading in result {
+    are_picked_from(choices, reading.values) and says(reading.values, reading.word)
+  }
+
+  claim every word: Word {
+    if has_answer(choices, word) {
+      any reading in result { reading.word == word }
+    }
+  }
+
+  claim every i in 0..result.size {
+    every j in 0..i { Int(result[j].word) < Int(result[i].word) }
+  }
+
+  var readings = List<Reading>()
+  for at, word in Word.all {
+    invariant every reading in readings {
+      Int(reading.word) < at
+        and are_picked_from(choices, reading.values)
+        and says(reading.values, reading.word)
+    }
+
+    invariant every i in 0..readings.size {
+      every j in 0..i { Int(readings[j].word) < Int(readings[i].word) }
+    }
+
+    invariant every other: Word {
+      if Int(other) < at and has_answer(choices, other) {
+        any reading in readings { reading.word == other }
+      }
+    }
+
+    prove Int(word) == at
+    if sound_out(choices, word, word.sounds) is some(values) {
+      readings.push(Reading { word, values })
+    }
+  }
+
+  readings
+}
+
 // A picture that stands alone means what it shows, and any other reading sounds out its word.
 pub spec fn is_fair_reading(past: [Tablet], marks: [Mark], reading: Reading) -> Bool {
   are_allowed(past, marks, reading.values)
@@ -123,6 +170,13 @@ pub spec fn is_fair_reading(past: [Tablet], marks: [Mark], reading: Reading) -> 
     } else {
       says(reading.values, reading.word)
     }
+}
+
+// The marks picture this word, or else they could say it and no other.
+pub spec fn mean_only(past: [Tablet], marks: [Mark], word: Word) -> Bool {
+  opaque
+  if is_lone_picture(past, marks) { return word == marks[0].sign.word }
+  every other: Word { could_say(past, marks, other) == (other == word) }
 }
 
 pub fn read_aloud(past: [Tablet], marks: [Mark]) -> Outcome {
@@ -139,6 +193,10 @@ pub fn read_aloud(past: [Tablet], marks: [Mark]) -> Outcome {
         :puzzled(_) => false
       }
     }
+  }
+
+  claim every word: Word {
+    (result is :understood(reading) and reading.word == word) == mean_only(past, marks, word)
   }
 
   claim if result is :torn(words) {
@@ -158,28 +216,17 @@ pub fn read_aloud(past: [Tablet], marks: [Mark]) -> Outcome {
     are_allowed(past, marks, values) == are_picked_from(choices, values)
   }
 
-  var readings = List<Reading>()
-  for at, word in Word.all {
-    invariant every reading in readings {
-      Int(reading.word) < at
-        and are_allowed(past, marks, reading.values)
-        and says(reading.values, reading.word)
-    }
+  readings = readings_from(choices)
+  prove every word: Word {
+    could_say(past, marks, word) == any reading in readings { reading.word == word }
+  }
 
-    invariant every i in 0..readings.size {
-      every j in 0..i { Int(readings[j].word) < Int(readings[i].word) }
-    }
+  prove if readings is [a, b, ..] {
+    a.word != b.word and could_say(past, marks, a.word) and could_say(past, marks, b.word)
+  }
 
-    invariant every other: Word {
-      if Int(other) < at and could_say(past, marks, other) {
-        any reading in readings { reading.word == other }
-      }
-    }
-
-    prove Int(word) == at
-    if sound_out(choices, word, word.sounds) is some(values) {
-      readings.push(Reading { word, values })
-    }
+  prove if readings.size >= 2 {
+    every word: Word { not mean_only(past, marks, word) }
   }
 
   match readings {
@@ -187,4 +234,29 @@ pub fn read_aloud(past: [Tablet], marks: [Mark]) -> Outcome {
     [reading] => :understood(reading)
     else => :torn(readings.map(reading => reading.word))
   }
+}
+
+// Whether she reads the marks as this word, whatever she has learned, since each has a lesson.
+pub fn always_mean(marks: [Mark], word: Word) -> Bool {
+  claim if result {
+    every past: List<Tablet> { mean_only(past, marks, word) }
+  }
+
+  if marks.any(mark => mark.lesson is none) { return false }
+  prove every past: List<Tablet> { mean_only(past, marks, word) == mean_only([], marks, word) } by {
+    lessons_override_the_past(past, marks, word)
+  }
+
+  read_aloud([], marks) is :understood(reading) and reading.word == word
+}
+
+proof fn lessons_override_the_past(past: [Tablet], marks: [Mark], word: Word) {
+  require every mark in marks { mark.lesson is not none }
+  claim mean_only(past, marks, word) == mean_only([], marks, word)
+
+  prove every values: List<Value> {
+    are_allowed(past, marks, values) == are_allowed([], marks, values)
+  }
+
+  prove every other: Word { could_say(past, marks, other) == could_say([], marks, other) }
 }

@@ -168,3 +168,27 @@ pub const customers: List<Customer> = [
     needs_letters: true,
   },
 ]
+
+spec fn is_gift(givers: [Customer], sign: Sign) -> Bool {
+  opaque
+  any customer in givers { customer.new_signs.has(sign) }
+}
+
+fn gifts_from(givers: [Customer]) -> List<Sign> {
+  claim every sign: Sign { result.has(sign) == is_gift(givers, sign) }
+
+  Sign.all.filter(sign => givers.any(customer => customer.new_signs.has(sign)))
+}
+
+// The scribe started with this sign, or gained it from one of the first `served` customers.
+pub spec fn is_drawn(served: Size, sign: Sign) -> Bool {
+  opaque
+  first_signs.has(sign) or is_gift(customers.first_items(served), sign)
+}
+
+pub fn signs_after(served: Size) -> List<Sign> {
+  claim every sign: Sign { result.has(sign) == is_drawn(served, sign) }
+
+  gained = gifts_from(customers.first_items(served))
+  Sign.all.filter(sign => first_signs.has(sign) or gained.has(sign))
+}

@@ -1,7 +1,7 @@
 // The state of a game, and the rules for what the scribe may write.
 import ./apprentice { is_fair_reading, read_aloud, spoken }
 import ./conventions { Mark, Tablet, has_shrunk, is_known, is_letter, is_progress, knows, teaches }
-import ./customers { Customer, customers, first_signs }
+import ./customers { Customer, customers, is_drawn, signs_after }
 import ./language { Word, sounds }
 import ./shelf { Shelf }
 import ./signs { Sign, Value }
@@ -26,6 +26,9 @@ spec fn is_receipt(tablets: [Tablet], at: Int, customer: Customer) -> Bool {
     and if customer.needs_letters { are_letters(tablets[..at], tablets[at].marks) }
 }
 
+// A tablet for the customer, or one in practice.
+pub type Move = write(List<Mark>) | practice(Word, List<Mark>)
+
 // Why a tablet isn't even handed to the apprentice.
 pub type Refusal =
   | not_drawn_yet(Sign)
@@ -48,20 +51,7 @@ pub fn Game.customer_of(self, at: Int) -> Customer? {
   customers[try @receipts.find(at)]
 }
 
-// The scribe started with this sign, or gained it from one of the first `served` customers.
-pub spec fn is_drawn(served: Int, sign: Sign) -> Bool {
-  first_signs.has(sign)
-    or any at, customer in customers { at < served and customer.new_signs.has(sign) }
-}
-
-pub fn Game.signs(self) -> List<Sign> {
-  claim every sign: Sign { result.has(sign) == is_drawn(@served(), sign) }
-
-  served = customers[..@served()]
-  Sign.all.filter(
-    sign => first_signs.has(sign) or served.any(customer => customer.new_signs.has(sign))
-  )
-}
+pub fn Game.signs(self) -> List<Sign> { signs_after(@served()) }
 
 spec fn is_new_lesson(past: [Tablet], mark: Mark) -> Bool {
   mark.lesson is some(role) and not is_known(past, Value { sign: mark.sign, role })
@@ -249,11 +239,25 @@ pub fn Game.practice(edit self, marks: [Mark], word: Word) -> Practice {
   if @shelf.keep(marks, word) { :shelved } else { panic("she read the same marks differently") }
 }
 
+// Makes the move, and returns whether its tablet went on the shelf.
+pub fn Game.play(edit self, move: Move) -> Bool {
+  match move {
+    :write(marks) => @serve(marks) catch _ { false }
+    :practice(word, marks) => (@practice(marks, word) == :shelved) catch _ { false }
+  }
+}
+
+// Tries the move on a copy of the game.
+pub fn Game.accepts(self, move: Move) -> Bool {
+  var trial = copy self
+  trial.play(move)
+}
+
 fn has_every_sound(customer: Customer) -> Bool {
   customer.needs_letters and sounds.bytes.all(sound => customer.wants.sounds.has(sound))
 }
 
-// The build works this out, so the proof below fails if the story loses its sea captain.
+// The build works this out, and the proof below fails if no customer does.
 const needs_every_sound = customers.any(customer => has_every_sound(customer))
 
 pub proof fn a_finished_game_has_a_letter_for_every_sound(game: Game) {
