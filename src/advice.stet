@@ -4,6 +4,7 @@ import ./conventions { Mark, Tablet, is_letter, is_progress, knows, words_using 
 import ./customers { Customer, customers }
 import ./game { Game, Move, max_new_lessons }
 import ./language { Word, words_that_sound_like }
+import ./plans
 import ./signs { Role, Value }
 
 // The values that a spelling may use, and those of them that need no lesson.
@@ -25,6 +26,8 @@ fn Toolkit.lessons(self, spelling: [Value]) -> Int {
 
 // Every way to go on from `start` so as to say `rest`, within the limit on lessons.
 fn Toolkit.completions(self, start: [Value], rest: Str) -> List<List<Value>> {
+  decreases rest.size
+
   if @lessons(start) > max_new_lessons { return [] }
   if rest.is_empty() { return [copy start] }
   var found = List<List<Value>>()
@@ -67,14 +70,16 @@ fn marks_for(past: [Tablet], spelling: [Value]) -> List<Mark> {
 // Scores the first sounds that a spelling would bring closer to being letters. One that's further
 // along counts for more, so that the advice sticks with the signs that the player chose.
 fn gain(past: [Tablet], word: Word, spelling: [Value], wanted_sounds: [Str]) -> Int {
-  Set.of(spelling)
-    .keys()
-    .filter(value => {
-      value.role == :first_sound
-        and wanted_sounds.has(value.sounds())
-        and is_progress(past, value, word)
-    })
-    .sum(value => 1 + 2 * words_using(past, value).size)
+  claim result >= 0
+
+  wearing = Set.of(spelling).keys().filter(value => {
+    value.role == :first_sound
+      and wanted_sounds.has(value.sounds())
+      and is_progress(past, value, word)
+  })
+
+  prove every value in wearing { words_using(past, value).size < 3 }
+  wearing.sum(value => 1 + 2 * words_using(past, value).size)
 }
 
 // The sounds of the word that no sign can be used for yet, by `is_ready`.
@@ -117,8 +122,28 @@ fn exercise_for(game: Game, customer: Customer) -> Move? {
   :practice(word, marks_for(past, spelling))
 }
 
-pub fn advise(game: Game, customer: Customer) -> Move {
-  tablet_for(game, customer)
-    else exercise_for(game, customer)
-    else panic("every sound can be practiced by the time that a customer needs it")
+// The move that best suits the signs that the player has chosen so far.
+fn suggest(game: Game, customer: Customer) -> Move? {
+  tablet_for(game, customer) else exercise_for(game, customer)
+}
+
+// Nothing is proved of a suggestion, so it's tried first, and the plain plan stands in if it fails.
+fn vetted(game: Game, suggestion: Move?) -> Move {
+  require game.customer() is not none
+  claim if game.accepts(result) returns is_accepted { is_accepted }
+
+  if suggestion is some(move) and game.accepts(move) { move } else { plans.next_move(game) }
+}
+
+// A move that the game will accept, unless everyone has been served.
+pub fn advise(game: Game) -> Move? {
+  claim (result is none) == (game.customer() is none)
+  claim if result is some(move) {
+    if game.accepts(move) returns is_accepted { is_accepted }
+  }
+
+  claim never panics except ["deep recursion"]
+  claim terminates
+
+  vetted(game, suggest(game, try game.customer()))
 }

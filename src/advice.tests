@@ -3,13 +3,23 @@ import ./helpers { game_after, marks }
 import ./language
 import ./signs { Sign }
 
-expect advise(game_after(0), customers[0]) == Move.write(marks("ox"))
-expect advise(game_after(3), customers[3]) is :write([first, _]) and first.lesson == :whole_sound
-expect advise(game_after(20), customers[20]) == Move.write(marks("snake eye barley ox house ox"))
+expect advise(game_after(0)) == Move.write(marks("ox"))
+expect advise(game_after(3)) is some(:write([first, _])) and first.lesson == :whole_sound
+expect advise(game_after(20)) == Move.write(marks("snake eye barley ox house ox"))
 
-// Takes one piece of advice, which has to work.
+expect advise(game_after(21)) is none
+
+test "the plain plan stands in for a suggestion that's missing or wouldn't work" {
+  suggestion: Move? =
+    each(none, Move.write(marks("ox")), Move.write(marks("moon")), Move.practice(:ox, marks("ox")))
+  expect vetted(game_after(1), suggestion) == Move.write(marks("fish=ka star=ni"))
+}
+
+// Takes one piece of advice, which has to work, and without the plain plan's help.
 fn follow_advice(edit game: Game, customer: Customer) {
-  match advise(game, customer) {
+  move = suggest(game, customer) else panic("she has no suggestion")
+  expect advise(game) == move
+  match move {
     :write(written) => expect game.serve(written)
     :practice(word, written) => expect game.practice(written, word) == :shelved
   }

@@ -58,8 +58,11 @@ fn practice(edit game: Game, word: Word, marks: [Mark]) -> Text {
 }
 
 fn ask(game: Game) -> Text {
-  customer = game.customer() else fail Refusal.no_customer
-  match advice.advise(game, customer) {
+  claim succeeds == (game.customer() is not none)
+  claim never panics except ["deep recursion"]
+
+  move = advice.advise(game) else fail Refusal.no_customer
+  match move {
     :write(marks) => "Nisaba thinks. \"I could read this one.\"\n  write {as_typed(marks)}\n"
     :practice(word, marks) => {
       "Nisaba frowns. \"I'm not ready for this one. Could we practice {word.meaning()} first?\"\n"
