@@ -1,6 +1,9 @@
 // The player's script, and the life of each of its signs, told from the tablets on the shelf.
 import ./archive { occasion }
-import ./conventions { Tablet, is_letter, words_to_adopt, words_to_shrink, words_using }
+import ./conventions {
+  Tablet, is_letter, words_to_adopt, words_to_shrink, words_using, worked_in, worked_in_two_words,
+  worked_in_three_words, has_shrunk,
+}
 import ./drawing { Figure }
 import ./game { Game }
 import ./language
@@ -9,9 +12,28 @@ import ./prose { listing, paragraph }
 import ./shapes
 import ./signs { Role, Sign, Value }
 
+// The tablet at this place has the value, in a word that no earlier tablet has it in.
+spec fn is_debut(past: [Tablet], value: Value, at: Int) -> Bool {
+  0 <= at < past.size
+    and past[at].reading.values.has(value)
+    and not worked_in(past[..at], value, past[at].reading.word)
+}
+
+spec fn are_debuts(past: [Tablet], value: Value, places: [Int]) -> Bool {
+  (every at in places { is_debut(past, value, at) })
+    and (every tablet in past {
+      if tablet.reading.values.has(value) {
+        any at in places { past[at].reading.word == tablet.reading.word }
+      }
+    })
+    and every i in 0..places.size {
+      every j in 0..i { places[j] < places[i] }
+    }
+}
+
 // For each word that a value has worked in, where on the shelf it first did, oldest first.
 fn debuts(past: [Tablet], value: Value) -> List<Int> {
-  claim every at in result { 0 <= at < past.size and past[at].reading.values.has(value) }
+  claim are_debuts(past, value, result)
   claim result.map(at => past[at].reading.word) == words_using(past, value)
 
   words_using(past, value).map(word => {
@@ -20,16 +42,59 @@ fn debuts(past: [Tablet], value: Value) -> List<Int> {
   })
 }
 
+// The sign is a letter from this tablet on, and wasn't one before.
+spec fn is_birthday(past: [Tablet], sign: Sign, at: Int) -> Bool {
+  0 <= at < past.size
+    and has_shrunk(past, sign)
+    and every day in 0..=past.size { has_shrunk(past[..day], sign) == (at < day) }
+}
+
 // Where on the shelf the tablet is that made this sign a letter.
 fn birthday(past: [Tablet], sign: Sign) -> Int? {
-  debuts(past, Value { sign, role: :first_sound }).get(words_to_shrink - 1)
+  claim (result is not none) == has_shrunk(past, sign)
+  claim if result is some(at) { is_birthday(past, sign, at) }
+
+  letter = Value { sign, role: :first_sound }
+  places = debuts(past, letter)
+  proof debuts_are_milestones(past, letter, places)
+  places.get(words_to_shrink - 1)
 }
 
 // The signs that have become letters, in the order that they did.
 pub fn alphabet(past: [Tablet]) -> List<Sign> {
-  Sign.all
-    .filter(sign => is_letter(past, sign))
-    .sorted_by(sign => birthday(past, sign) else panic("a letter has a birthday"))
+  claim every sign: Sign { result.has(sign) == has_shrunk(past, sign) }
+  claim every i in 0..result.size {
+    every j in 0..i {
+      result[i] != result[j] and every day in 0..=past.size {
+        if has_shrunk(past[..day], result[i]) { has_shrunk(past[..day], result[j]) }
+      }
+    }
+  }
+
+  letters = Sign.all.filter(sign => is_letter(past, sign))
+  prove every sign: Sign { letters.has(sign) == has_shrunk(past, sign) }
+  prove letters.all_distinct(sign => sign)
+  var born = letters.map(sign => (birthday(past, sign) else panic("a letter has a birthday"), sign))
+  prove every (at, sign) in born { is_birthday(past, sign, at) }
+  prove born.all_distinct(pair => pair.1)
+  prove every sign in letters {
+    any (_, other) in born { other == sign }
+  }
+
+  born.sort_by_int(((at, _)) => at)
+  prove every (at, sign) in born { is_birthday(past, sign, at) }
+  prove every sign in letters {
+    any (_, other) in born { other == sign }
+  }
+
+  prove born.all_distinct(pair => pair.1)
+  prove every i in 0..born.size {
+    every j in 0..i { born[j].0 <= born[i].0 and born[j].1 != born[i].1 }
+  }
+
+  oldest_first = born.map(((_, sign)) => sign)
+  prove every sign in letters { oldest_first.has(sign) }
+  oldest_first
 }
 
 fn mention(game: Game, at: Int) -> Text {
@@ -132,4 +197,22 @@ pub fn script(game: Game) -> Text {
   }
 
   "{letters.map(sign => story(game, sign)).join("\n")}\n{chart(game.past())}"
+}
+
+// A value's first three debuts are the tablets on which it was first used, was adopted, and (if
+// it's a first sound) made a letter.
+proof fn debuts_are_milestones(past: [Tablet], value: Value, places: [Int]) {
+  require are_debuts(past, value, places)
+  claim every day in 0..=past.size {
+    (any tablet in past[..day] { tablet.reading.values.has(value) })
+      == (places.size > 0 and places[0] < day)
+  }
+
+  claim every day in 0..=past.size {
+    worked_in_two_words(past[..day], value) == (places.size > 1 and places[1] < day)
+  }
+
+  claim every day in 0..=past.size {
+    worked_in_three_words(past[..day], value) == (places.size > 2 and places[2] < day)
+  }
 }

@@ -16,6 +16,17 @@ pub data Tablet { marks: List<Mark>, reading: Reading }
 
 pub fn Tablet.shows(self, value: Value) -> Bool { @reading.values.has(value) }
 
+// By the time that the value is on a tablet for one of the words, it has worked in those before it.
+pub spec fn are_oldest_first(past: [Tablet], value: Value, words: [Word]) -> Bool {
+  every at, tablet in past {
+    every i in 0..words.size {
+      if tablet.reading.word == words[i] and tablet.reading.values.has(value) {
+        every j in 0..i { worked_in(past[..at], value, words[j]) }
+      }
+    }
+  }
+}
+
 // The different words in which a value has worked, oldest first.
 pub fn words_using(past: [Tablet], value: Value) -> List<Word> {
   claim every word in result {
@@ -32,15 +43,23 @@ pub fn words_using(past: [Tablet], value: Value) -> List<Word> {
     every j in 0..i { result[i] != result[j] }
   }
 
+  claim are_oldest_first(past, value, result)
+
   var words = List<Word>()
-  for tablet in past {
+  for at, tablet in past {
+    invariant are_oldest_first(past[..at], value, words)
+    invariant every word: Word { words.has(word) == worked_in(past[..at], value, word) }
+    invariant every i in 0..words.size {
+      every j in 0..i { words[i] != words[j] }
+    }
+
     if tablet.shows(value) { words.push_unique(tablet.reading.word) }
   }
 
   words
 }
 
-spec fn worked_in_two_words(past: [Tablet], value: Value) -> Bool {
+pub spec fn worked_in_two_words(past: [Tablet], value: Value) -> Bool {
   any a in past {
     any b in past {
       a.reading.values.has(value)
@@ -50,7 +69,7 @@ spec fn worked_in_two_words(past: [Tablet], value: Value) -> Bool {
   }
 }
 
-spec fn worked_in_three_words(past: [Tablet], value: Value) -> Bool {
+pub spec fn worked_in_three_words(past: [Tablet], value: Value) -> Bool {
   any a in past {
     any b in past {
       any c in past {
@@ -66,6 +85,7 @@ spec fn worked_in_three_words(past: [Tablet], value: Value) -> Bool {
 }
 
 pub spec fn has_shrunk(past: [Tablet], sign: Sign) -> Bool {
+  opaque
   worked_in_three_words(past, Value { sign, role: :first_sound })
 }
 
