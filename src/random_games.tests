@@ -1,0 +1,90 @@
+// Types random games into the session, and compares what it prints with the model's diary.
+import random
+import ./commands { as_typed }
+import ./conventions { Mark }
+import ./customers { customers }
+import ./game { Game, Move }
+import ./helpers { random_spelling }
+import ./language { Word }
+import ./model { Model, Verdict }
+import ./session
+import ./signs { Role, Sign }
+
+fn on_one_line(text: Str) -> Text { text.words().list().join(" ") }
+
+fn answer(edit game: Game, line: Str) -> Text { session.respond(edit game, line).text }
+
+// Mostly a fair try at the word, but at times with a lesson missing, or a sign that doesn't belong.
+fn attempt(edit rng: random.Rng, model: Model, word: Word) -> List<Mark> {
+  signs: List<Sign> = match rng.below(12) {
+    0 => Sign.all
+    1..=4 => model.letters + model.drawn.filter(_ => rng.below(4) == 0)
+    else => model.drawn
+  }
+
+  spelling = random_spelling(edit rng, word, signs) else []
+  var marks = spelling.map(value => {
+    is_taught = model.knows(value.sign, value.role) == (rng.below(12) == 0)
+    Mark { sign: value.sign, lesson: if is_taught { value.role } else { none } }
+  })
+
+  if marks.is_empty() or rng.below(12) == 0 {
+    marks.push(Mark {
+      sign: model.drawn[rng.below(model.drawn.size)],
+      lesson: Role.all.get(rng.below(5)),
+    })
+  }
+
+  marks
+}
+
+fn random_line(edit rng: random.Rng, edit game: Game, model: Model, practice_in_ten: Int) -> Text {
+  if rng.below(10) < practice_in_ten or model.served == customers.size {
+    word = Word.all[rng.below(Word.all.size)]
+    return "practice {word.name} {as_typed(attempt(edit rng, model, word))}"
+  }
+
+  if rng.below(3) == 0 { return answer(edit game, "ask").lines()[1] }
+  "write {as_typed(attempt(edit rng, model, customers[model.served].wants))}"
+}
+
+fn expect_same_turn(edit game: Game, edit model: Model, line: Str) {
+  served = model.served
+  verdict = match commands.parse(line) {
+    :write(marks) => model.serve(marks)
+    :practice(word, marks) => model.practice(marks, word)
+    else => panic("only tablets are typed here")
+  }
+
+  text = on_one_line(answer(edit game, line))
+  expect text.contains(match verdict {
+    :not_drawn => "You haven't learned to draw"
+    :too_many_lessons => "are all new to me"
+    :not_letters => "has to be in letters alone"
+    :misread => "You smooth the clay over."
+    :nothing_new => "it teaches her nothing new"
+    :shelved => "It goes on the shelf as tablet {model.shelf.size}."
+  })
+
+  expect game.served() == model.served
+  expect game.past().map(tablet => tablet.reading) == model.shelf.map(entry => entry.reading)
+  if served < model.served < customers.size {
+    expect text.contains("Customer {model.served + 1} of 21: {customers[model.served].who} ---")
+  }
+}
+
+test "a random game goes as the model says" {
+  set_time_limit(120s)
+  var game = Game.new(), model = Model {}, rng = random.new(each(0..12))
+  practice_in_ten = each(1, 5, 8)
+  while model.served < customers.size {
+    line = random_line(edit rng, edit game, model, practice_in_ten)
+    expect_same_turn(edit game, edit model, line)
+  }
+
+  // Practice goes on after the last customer has left.
+  for _ in 0..20 {
+    line = random_line(edit rng, edit game, model, practice_in_ten)
+    expect_same_turn(edit game, edit model, line)
+  }
+}
