@@ -6,7 +6,7 @@ import ./drawing
 import ./game { Game }
 import ./narration { speech }
 import ./prose { listing, paragraph }
-import ./signs { Value }
+import ./signs { Sign }
 
 // Why a tablet was written, such as "for the herder".
 pub fn occasion(game: Game, at: Int) -> Text {
@@ -25,13 +25,15 @@ pub fn catalog(game: Game) -> Text {
   "{unicode.format_table(rows, [:right])}Type read and a number to take one down.\n"
 }
 
-// The values on a tablet that its signs have lost since, by becoming letters.
-fn lost_values(past: [Tablet], at: Int) -> List<Value> {
-  Set.of(past[at].reading.values).keys().filter(value => {
+// The signs on a tablet that have since lost a value that they had there, by becoming letters.
+fn changed_signs(past: [Tablet], at: Int) -> List<Sign> {
+  lost = past[at].reading.values.filter(value => {
     value.role != :first_sound
       and is_letter(past, value.sign)
       and not is_letter(past[..at], value.sign)
   })
+
+  Set.of(lost.map(value => value.sign)).keys()
 }
 
 pub fn reread(game: Game, number: Int) -> Text {
@@ -45,8 +47,8 @@ pub fn reread(game: Game, number: Int) -> Text {
   var text = paragraph("Tablet {number}, written {occasion(game, at)}: {marks}")
   text.add(drawing.tablet(past[..at], past[at].reading.values))
   text.add(paragraph("Nisaba thinks back to that day, and reads: {speech(then)}"))
-  changes = lost_values(past, at)
-    .map(value => "the {value.sign.name} has become the letter \"{value.sign.first_sound()}\"")
+  changes = changed_signs(past, at)
+    .map(sign => "the {sign.name} has become the letter \"{sign.first_sound()}\"")
   if not changes.is_empty() { text.add(paragraph("Since then, {listing(changes)}.")) }
   if now != then {
     text.add(paragraph("With only today's ways, and no lessons, it would be: {speech(now)}"))

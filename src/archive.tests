@@ -20,6 +20,15 @@ test "a tablet that still reads the same says no more" {
   expect reread(game_after(21), 3).ends_with("\"ma-ni... Mani!\"\n")
 }
 
+test "a sign that has lost two of its values is mentioned once" {
+  var game = game_after(4)
+  expect game.practice(marks("fish=ka fish=hint"), :fish) == :shelved
+  expect game.practice(marks("fish=k eye=i"), :soil) == :shelved
+  expect game.practice(marks("fish=k moon=u"), :hand) == :shelved
+  expect game.practice(marks("moon=u fish=k"), :hunger) == :shelved
+  expect reread(game, 5).lines().has(`Since then, the fish has become the letter "k".`)
+}
+
 test "only tablets on the shelf can be read" {
   number = each(Int.min_value(), 0, 3, Int.max_value())
   expect reread(game_after(2), number) == "There's no tablet {number} on the shelf.\n"

@@ -7,6 +7,7 @@ import ./game { Game, Move }
 import ./helpers { random_spelling }
 import ./language { Word }
 import ./model { Model, Verdict }
+import ./model_pages
 import ./session
 import ./signs { Role, Sign }
 
@@ -68,18 +69,57 @@ fn expect_same_turn(edit game: Game, edit model: Model, line: Str) {
 
   expect game.served() == model.served
   expect game.past().map(tablet => tablet.reading) == model.shelf.map(entry => entry.reading)
+  news = if verdict == :shelved { model_pages.news(model) } else { List<Text>() }
+  expect news.all(note => text.contains(note))
+  expect news.size
+    == ["She notices", "She adopts", "has worn down into"].sum(cue => text.count(cue))
+  if served < model.served == customers.size {
+    expect text.contains(on_one_line(model_pages.script_page(model)))
+    expect not text.contains("no letter yet")
+  }
+
   if served < model.served < customers.size {
     expect text.contains("Customer {model.served + 1} of 21: {customers[model.served].who} ---")
   }
 }
 
-test "a random game goes as the model says" {
+fn expect_page(edit game: Game, line: Str, expected: Str) {
+  rows = answer(edit game, line)
+    .lines()
+    .filter(row => not row.starts_with("  .--") and not row.starts_with("  '--"))
+    .join(" ")
+  expect on_one_line(rows) == on_one_line(expected)
+}
+
+fn expect_same_pages(edit game: Game, model: Model) {
+  before = copy game
+  expect_page(edit game, "tablets", model_pages.catalog_page(model))
+  expect_page(edit game, "script", model_pages.script_page(model))
+  for sign in model.drawn {
+    expect_page(edit game, "story {sign.name}", model_pages.story_page(model, sign))
+  }
+
+  for number in 1..=model.shelf.size {
+    expect_page(edit game, "read {number}", model_pages.tablet_page(model, number))
+  }
+
+  if customers.get(model.served) is some(customer) {
+    ending = "{model_pages.palette_page(model)} {customer.tip else ""} {customer.example else ""}"
+    expect on_one_line(answer(edit game, "look")).ends_with(". {on_one_line(ending)}")
+  }
+
+  expect game == before
+}
+
+test "a random game goes as the model says, and its pages tell what happened" {
   set_time_limit(120s)
   var game = Game.new(), model = Model {}, rng = random.new(each(0..12))
   practice_in_ten = each(1, 5, 8)
+  expect_same_pages(edit game, model)
   while model.served < customers.size {
     line = random_line(edit rng, edit game, model, practice_in_ten)
     expect_same_turn(edit game, edit model, line)
+    if rng.below(20) == 0 { expect_same_pages(edit game, model) }
   }
 
   // Practice goes on after the last customer has left.
@@ -87,4 +127,6 @@ test "a random game goes as the model says" {
     line = random_line(edit rng, edit game, model, practice_in_ten)
     expect_same_turn(edit game, edit model, line)
   }
+
+  expect_same_pages(edit game, model)
 }

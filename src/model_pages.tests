@@ -1,0 +1,212 @@
+// What the game's pages should say, going by the model's diary. Spaces and line breaks don't count.
+import ./commands { as_typed }
+import ./conventions { Mark }
+import ./model { Entry, Model }
+import ./narration { glossed, speech }
+import ./prose { listing }
+import ./shapes { Shape }
+import ./signs { Role, Sign, Value }
+
+fn occasion(entry: Entry) -> Text { entry.customer.map(who => "for {who}") else "in practice" }
+
+fn sound(sign: Sign) -> Str { sign.word.sounds[..1] }
+
+pub fn catalog_page(model: Model) -> Text {
+  if model.shelf.is_empty() { return "The shelf is empty." }
+  var page = ""
+  for at, entry in model.shelf {
+    word = entry.reading.word
+    name = if word.is_name() { word.meaning() } else { "{word.sounds} ({word.name})" }
+    page.add("{at + 1} {name} {occasion(entry)} ")
+  }
+
+  page + "Type read and a number to take one down."
+}
+
+fn shape(sign: Sign, wear: Int) -> Shape {
+  match wear {
+    0 | 1 => shapes.picture(sign)
+    2 => shapes.worn(sign)
+    else => ["", shapes.letter(sign), ""]
+  }
+}
+
+// The rows of a tablet, without its top and bottom edges.
+fn clay(values: [Value], wear: [Int]) -> Text {
+  if values.size > 10 {
+    return clay(values[..10], wear[..10]) + clay(values[10..], wear[10..])
+  }
+
+  var page = ""
+  for row in 0..3 {
+    page.add(" | ")
+    for at, value in values { page.add("{shape(value.sign, wear[at])[row]} ") }
+    page.add("| ")
+  }
+
+  for value in values {
+    page.add(match value.role {
+      :picture => "{value.sign.name} "
+      :whole_sound => "{value.sign.word.sounds} "
+      :first_sound => "{sound(value.sign)} "
+      :hint => "({value.sign.word.kind.name}) "
+    })
+  }
+
+  page
+}
+
+pub fn tablet_page(model: Model, number: Int) -> Text {
+  entry = model.shelf[number - 1]
+  var page = "Tablet {number}, written {occasion(entry)}: {as_typed(entry.marks)} "
+  page.add(clay(entry.reading.values, entry.wear))
+  page.add("Nisaba thinks back to that day, and reads: {speech(:understood(entry.reading))} ")
+
+  var changes = List<Text>()
+  for at, value in entry.reading.values {
+    if value.role != :first_sound and entry.wear[at] < 3 and model.letters.has(value.sign) {
+      changes.push_unique("the {value.sign.name} has become the letter \"{sound(value.sign)}\"")
+    }
+  }
+
+  if not changes.is_empty() { page.add("Since then, {listing(changes)}. ") }
+  today = model.read(entry.marks.map(mark => Mark { sign: mark.sign }))
+  if today != :understood(entry.reading) {
+    page.add("With only today's ways, and no lessons, it would be: {speech(today)}")
+  }
+
+  page
+}
+
+fn words_on(model: Model, numbers: [Int]) -> Text {
+  listing(numbers.map(number => glossed(model.shelf[number - 1].reading.word)))
+}
+
+fn mention(model: Model, number: Int) -> Text {
+  "{words_on(model, [number])}, {occasion(model.shelf[number - 1])} (tablet {number})"
+}
+
+fn portrait(model: Model, sign: Sign) -> Text {
+  if not model.letters.has(sign) {
+    return "{shape(sign, model.numbers(sign, :first_sound).size).join(" ")} {sign.name}"
+  }
+
+  (picture, worn) = (shapes.picture(sign), shapes.worn(sign))
+  "{picture[0]} {worn[0]} {picture[1]} -> {worn[1]} -> {shapes.letter(sign)} {picture[2]} {worn[2]} "
+    + "{sign.word.sounds} {sound(sign)}"
+}
+
+pub fn story_page(model: Model, sign: Sign) -> Text {
+  var page = "{portrait(model, sign)} The {sign.name} began as a picture, \"{sign.word.sounds}\". "
+  if model.shelf.all(entry => entry.marks.all(mark => mark.sign != sign)) {
+    return page + "It hasn't been on a tablet yet."
+  }
+
+  if model.numbers(sign, :picture) is [number, ..] {
+    page.add("It was drawn as itself {occasion(model.shelf[number - 1])} (tablet {number}). ")
+  }
+
+  (whole, hints) = (model.numbers(sign, :whole_sound), model.numbers(sign, :hint))
+  if not whole.is_empty() {
+    page.add("It lent its whole sound to {words_on(model, whole)}. ")
+  }
+
+  if not hints.is_empty() {
+    page.add("It stood silent, as a hint of {sign.word.kind.name}, in {words_on(model, hints)}. ")
+  }
+
+  numbers = model.numbers(sign, :first_sound)
+  if numbers.size > 0 {
+    page.add("It first said just \"{sound(sign)}\" in {mention(model, numbers[0])}. ")
+  }
+
+  if numbers.size > 1 {
+    page.add("Nisaba adopted that after {mention(model, numbers[1])}. ")
+  }
+
+  if numbers.size < 3 { return page }
+  page.add("It became a letter in {mention(model, numbers[2])}. ")
+  if numbers.size == 4 { page.add("It has since been in 1 more word. ") }
+  if numbers.size > 4 {
+    page.add("It has since been in {numbers.size - 3} more words. ")
+  }
+
+  for rival in Sign.all.filter(other => other != sign and sound(other) == sound(sign)) {
+    if model.letters.has(rival) {
+      page.add("It shares its sound with the {rival.name}, {shapes.letter(rival)}.")
+    } else if not model.numbers(rival, :first_sound).is_empty() {
+      page.add("The {rival.name} was tried for the same sound, and lost.")
+    }
+  }
+
+  page
+}
+
+pub fn script_page(model: Model) -> Text {
+  letters = model.letters
+  if letters.is_empty() {
+    return "No sign has worn down yet. One will, once its first sound has worked in three words."
+  }
+
+  var page = letters.map(sign => story_page(model, sign)).join(" ")
+  page.add(match letters {
+    [a, b, ..] => {
+      name = "{a.word.sounds}{b.word.sounds}".upper_ascii()
+      " Your script is called the {name}, after its two oldest letters. "
+    }
+    else => " Your script has no name yet. "
+  })
+
+  page.add(letters.map(sign => shapes.letter(sign)).join(" "))
+  page.add(" {letters.map(sign => sound(sign)).join(" ")}")
+  missing = "a b i k l m n s t u".words()
+    .filter(each_sound => letters.all(sign => sound(sign) != each_sound))
+    .map(text => "{text}")
+  if not missing.is_empty() {
+    page.add(" There's no letter yet for {listing(missing, "or")}.")
+  }
+
+  page
+}
+
+// What she takes from the newest tablet, in any order.
+pub fn news(model: Model) -> List<Text> {
+  entry = model.shelf[model.shelf.size - 1]
+  var notes = List<Text>()
+  for value in entry.reading.values {
+    numbers = model.numbers(value.sign, value.role)
+    if value.role == :picture or numbers.last() != model.shelf.size { continue }
+    if value.role == :first_sound and numbers.size == 3 {
+      notes.push_unique("The {value.sign.name} has worn down into a letter!")
+    } else if not model.letters.has(value.sign) and numbers.size <= 2 {
+      notes.push_unique(
+        if numbers.size == 1 {
+          "She notices {value.lesson()}."
+        } else {
+          "She adopts {value.lesson()}:"
+        }
+      )
+    }
+  }
+
+  notes
+}
+
+// The rows under a customer's request.
+pub fn palette_page(model: Model) -> Text {
+  var rows: List<List<Text>> = [["Pictures"], ["Noticed"], ["Adopted"], ["Letters"]]
+  for sign in Sign.all.filter(sign => model.drawn.has(sign)) {
+    if model.letters.has(sign) {
+      rows[3].push("{sign.name}={sound(sign)}")
+      continue
+    }
+
+    rows[0].push("{sign.name}={sign.word.sounds}")
+    for role in [Role.whole_sound, :first_sound, :hint] {
+      count = model.numbers(sign, role).size
+      if count > 0 { rows[min(count, 2)].push(Value { sign, role }.lesson()) }
+    }
+  }
+
+  rows.filter(row => row.size > 1).map(row => row.join(" ")).join(" ")
+}
