@@ -197,6 +197,8 @@ pub fn Game.serve(edit self, marks: [Mark]) -> Bool {
       and keeps_occasions(old self, self)
   }
 
+  claim never panics except ["deep recursion"]
+
   customer = @customer() else fail Refusal.no_customer
   @check_signs_and_lessons(marks)
   if customer.needs_letters { @check_only_letters(marks) }
@@ -231,6 +233,8 @@ pub fn Game.practice(edit self, marks: [Mark], word: Word) -> Practice {
   claim @served() == (old self).served()
     and @customer_of((old self).past().size) is none
     and keeps_occasions(old self, self)
+
+  claim never panics except ["deep recursion"]
 
   @check_signs_and_lessons(marks)
   :understood(reading) = read_aloud(@past(), marks) else return :misread

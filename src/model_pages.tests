@@ -210,3 +210,30 @@ pub fn palette_page(model: Model) -> Text {
 
   rows.filter(row => row.size > 1).map(row => row.join(" ")).join(" ")
 }
+
+pub fn signs_page(model: Model) -> Text {
+  var page = "SIGN WORD KIND SHE READS IT AS (? is still being learned)"
+  for sign in Sign.all.filter(sign => model.drawn.has(sign)) {
+    page.add(" {sign.name} {sign.word.sounds} {sign.word.kind.name} ")
+    if model.letters.has(sign) {
+      page.add("the letter {shapes.letter(sign)}, which says only {sound(sign)}")
+      continue
+    }
+
+    page.add("picture")
+    labels: List<(Role, Text)> = [
+      (:whole_sound, sign.word.sounds),
+      (:first_sound, sound(sign)),
+      (:hint, "hint"),
+    ]
+    for (role, label) in labels {
+      page.add(match model.numbers(sign, role).size {
+        0 => ""
+        1 => ", {label}? (1 of 2)"
+        else => if role == :first_sound { ", {label} (worn, 2 of 3)" } else { ", {label}" }
+      })
+    }
+  }
+
+  page
+}

@@ -94,6 +94,7 @@ fn expect_page(edit game: Game, line: Str, expected: Str) {
 fn expect_same_pages(edit game: Game, model: Model) {
   before = copy game
   expect_page(edit game, "tablets", model_pages.catalog_page(model))
+  expect_page(edit game, "signs", model_pages.signs_page(model))
   expect_page(edit game, "script", model_pages.script_page(model))
   for sign in model.drawn {
     expect_page(edit game, "story {sign.name}", model_pages.story_page(model, sign))

@@ -128,6 +128,10 @@ fn explain_refusal(refusal: Refusal) -> Text {
 }
 
 pub fn respond(edit game: Game, line: Str) -> Reply {
+  // Whatever is typed, the old tablets stay as they were, and at most one is added.
+  claim (old game).past().is_prefix_of(game.past())
+  claim game == old game or game.past().size == (old game).past().size + 1
+
   command = commands.parse(line) catch mistake {
     return Reply { text: paragraph(printf.replace_control_chars(explain_mistake(mistake))) }
   }

@@ -23,6 +23,7 @@ test "a tablet that fails says why" {
 test "a slip is explained" {
   expect answer(0, "write ka") == `Signs go by their English names. For "ka", type fish=ka.`
   expect answer(0, "fish=a").ends_with("Try fish=picture, fish=ka, fish=k or fish=hint.")
+  expect answer(0, "practice zzz ox").starts_with(`The village has no word "zzz".`)
   expect answer(0, "moon") == "You haven't learned to draw the moon yet."
   expect answer(1, "fish=k ox=a star=ni").contains("fish=k, ox=a and star=ni are all new to me")
 }
@@ -53,6 +54,17 @@ test "typing what she suggests finishes the game, even after a wasteful start" {
 
   expect game.past().size > game.served()
   expect respond(edit game, "ask").text.starts_with("Nobody is waiting")
+}
+
+test "after the last customer, nobody is waiting" {
+  expect answer(21, "look") == "The yard is quiet. Everyone has been served."
+  expect answer(21, "write ox") == "Nobody is waiting, but you can still practice any word."
+}
+
+test "only a tablet changes the game" {
+  var game = game_after(11)
+  _ = respond(edit game, each("ask", "help", "words", "spell sat", "quit", "practice zzz ox"))
+  expect game == game_after(11)
 }
 
 test "the player ends with each letter's biography, even by leaving early" {

@@ -1,4 +1,4 @@
-import ./helpers { game_after }
+import ./helpers { game_after, taught }
 import ./language
 
 expect pronounce("Zoë") == "sui" and pronounce("Max") == "maks" and pronounce("O'Hara") == "uala"
@@ -17,6 +17,11 @@ test "a name is written in the player's letters" {
     `  '---------'`,
     `    a  t  a`,
   ]
+}
+
+test "of two letters for a sound, the older is used" {
+  expect spell(taught("sun=a", 3) + taught("ox=a", 3), "a").contains("| ʘ |")
+  expect spell(taught("ox=a", 3) + taught("sun=a", 3), "a").contains("| ∀ |")
 }
 
 test "it says what can't be written" {
