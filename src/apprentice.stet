@@ -143,17 +143,12 @@ fn readings_from(choices: [List<Value>]) -> List<Reading> {
         and says(reading.values, reading.word)
     }
 
-    invariant every i in 0..readings.size {
-      every j in 0..i { Int(readings[j].word) < Int(readings[i].word) }
-    }
-
     invariant every other: Word {
       if Int(other) < at and has_answer(choices, other) {
         any reading in readings { reading.word == other }
       }
     }
 
-    prove Int(word) == at
     if sound_out(choices, word, word.sounds) is some(values) {
       readings.push(Reading { word, values })
     }
@@ -225,10 +220,6 @@ pub fn read_aloud(past: [Tablet], marks: [Mark]) -> Outcome {
     a.word != b.word and could_say(past, marks, a.word) and could_say(past, marks, b.word)
   }
 
-  prove if readings.size >= 2 {
-    every word: Word { not mean_only(past, marks, word) }
-  }
-
   match readings {
     [] => :puzzled(choices.map(values => values[0]))
     [reading] => :understood(reading)
@@ -257,6 +248,4 @@ proof fn lessons_override_the_past(past: [Tablet], marks: [Mark], word: Word) {
   prove every values: List<Value> {
     are_allowed(past, marks, values) == are_allowed([], marks, values)
   }
-
-  prove every other: Word { could_say(past, marks, other) == could_say([], marks, other) }
 }

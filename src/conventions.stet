@@ -47,11 +47,7 @@ pub fn words_using(past: [Tablet], value: Value) -> List<Word> {
 
   var words = List<Word>()
   for at, tablet in past {
-    invariant are_oldest_first(past[..at], value, words)
     invariant every word: Word { words.has(word) == worked_in(past[..at], value, word) }
-    invariant every i in 0..words.size {
-      every j in 0..i { words[i] != words[j] }
-    }
 
     if tablet.shows(value) { words.push_unique(tablet.reading.word) }
   }

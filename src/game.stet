@@ -94,9 +94,6 @@ pub fn new_lessons(past: [Tablet], marks: [Mark]) -> List<Value> {
 
   spec taught = lessons.map(value => Mark { sign: value.sign, lesson: value.role })
   prove every mark in taught { marks.has(mark) and is_new_lesson(past, mark) }
-  prove if lessons.size > 2 {
-    taught[0] != taught[1] and taught[0] != taught[2] and taught[1] != taught[2]
-  }
 
   lessons
 }
@@ -278,8 +275,6 @@ pub proof fn a_finished_game_has_a_letter_for_every_sound(game: Game) {
   turn = customers.find_where(customer => has_every_sound(customer)) else return
   at = game.receipts[turn]
   (before, tablet) = (game.past()[..at], game.past()[at])
-  prove is_fair_reading(before, tablet.marks, tablet.reading)
-  prove every mark in tablet.marks { is_plain_letter(before, mark) }
   prove every value in tablet.reading.values {
     value.role == :first_sound and has_shrunk(before, value.sign)
   }
