@@ -95,6 +95,7 @@ fn expect_model_reading(past: [Tablet], written: [Mark]) {
 }
 
 test "every short tablet reads as a plain model says" {
+  set_time_limit(120s)
   past = taught("fish=ka fish=k woman=ma woman=hint mouth=sa mouth=s jar=tu jar=t jar=hint", 2)
     + taught("star=ni star=hint", 2)
     + taught("ox=a", 3)

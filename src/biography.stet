@@ -1,8 +1,8 @@
 // The player's script, and the life of each of its signs, told from the tablets on the shelf.
 import ./archive { occasion }
 import ./conventions {
-  Tablet, is_letter, words_to_adopt, words_to_shrink, words_using, worked_in, worked_in_two_words,
-  worked_in_three_words, has_shrunk,
+  Tablet, has_shrunk, is_letter, words_to_adopt, words_to_shrink, words_using, worked_in,
+  worked_in_three_words, worked_in_two_words,
 }
 import ./drawing { Figure }
 import ./game { Game }

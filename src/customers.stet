@@ -1,7 +1,7 @@
 // The story. The words are ordered so that a player who sticks with one sign for each sound can
 // serve everyone, and wear down all ten letters, without ever having to practice.
 // Every sound needs a sign by the fifth customer, whose word is the first that can take more than
-// two lessons. Otherwise a player could get stuck there.
+// two lessons. Otherwise a player could get stuck there, and plans.stet stops the build.
 import ./language { Word }
 import ./signs { Sign }
 

@@ -3,13 +3,13 @@
 import ./apprentice { always_mean, mean_only, read_aloud }
 import ./conventions { Mark, Tablet, has_shrunk, is_progress, teaches }
 import ./customers { Customer, customers, is_drawn, signs_after }
-import ./game { Game, Move, is_fit_for, is_plain_letter, is_writable, max_new_lessons }
+import ./game { Game, Move, is_plain_letter, is_writable, max_new_lessons }
 import ./language { Word, words_that_sound_like }
 import ./signs { Role, Sign, Value }
 
 data Drill { word: Word, marks: List<Mark> }
 
-// Three short words, which between them wear a sign down into a letter.
+// Short words, any three of which wear a sign down into a letter.
 data Course { sign: Sign, drills: List<Drill> }
 
 data Plan {
@@ -147,6 +147,8 @@ fn Playbook.new() -> Playbook {
 // The build works this out, so it stops if a change to the story leaves a customer with no plan.
 const playbook = Playbook.new()
 
+// A drill that she still has something to learn from, or else the answer. A sign is a letter once
+// none of its drills would teach her anything, and a letter's lesson isn't a new one.
 fn Plan.next_move(self, game: Game) -> Move {
   proved require game.customer() is some(customer) and is_good_plan(self, customer, game.served())
   claim game.accepts(result)
