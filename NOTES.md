@@ -28,11 +28,16 @@
 - A picture is read as a picture only when it stands alone, and then that reading wins.
 - A tablet has at most one hint, which comes last.
 - If a tablet could be more than one word, she doesn't guess, and it fails.
+- If a tablet says one word in two ways, she prefers, from the left, a sign's whole sound, then its
+  first sound, then its hint. Only that reading is recorded.
 - A letter can be given an old value by a lesson, but she never adopts that again.
 - Both pictures for a sound can become letters. `spell` uses the older one.
 - Practice counts as recorded use. A practice tablet that teaches her nothing isn't shelved.
 - The last two customers take letters alone.
 - The script is named for its two oldest letters. Leaving early, by `quit` or the end of the input,
   shows the letters so far.
+- Letters that wear down on the same tablet rank in the order that `signs` lists them.
+- A biography's "It has since been in N more words" counts only new words that used the first sound.
+- Under a request, a row (Pictures, Noticed, Adopted, Letters) is left out when it's empty.
 - `spell` uses the village's nearest sounds, drops what has none, and records nothing.
 - Commands that are piped in are echoed, so that the output reads as a transcript.

@@ -36,20 +36,50 @@ Two pictures begin with each of the ten sounds, and you choose which to wear dow
 old tablet off the shelf, `script` tells your letters' lives, and `spell Ada` writes a name in them.
 
 ## What's proved
+Reading, for tablets of any length and any shelf:
 - When Nisaba reads a tablet as a word, or stumbles through one, each sign has the value of its
   lesson, or else its picture or a use that is on shelved tablets for two different words.
+- A lone picture means what it shows. In any other reading, the values sound out the word, and a hint
+  is last and of the word's kind. She reads such a tablet as a word exactly when one word fits, and is
+  torn exactly when several do, between just those.
 - A sign is a letter exactly when its first sound is on shelved tablets for three different words.
   It then stays one, and she reads it no other way without a lesson.
-- A tablet is shelved only if she reads it as it was meant. One that's refused or misread changes
-  nothing, and writing never changes or removes an earlier tablet.
+
+Writing:
+- A tablet is refused exactly when it has a sign that isn't drawn yet or more than two new lessons,
+  or it's for a customer and either nobody is waiting or it isn't in the letters alone that they ask
+  for. The kind of refusal is a true one.
+- Any other tablet serves the customer exactly when she reads it as their word, and then the next
+  customer comes. In practice it's shelved exactly when she reads it as meant and it teaches her
+  something, and it serves nobody.
+- A tablet that's refused or misread changes nothing, and no line that you type changes or removes an
+  earlier one.
 - Read again under the conventions of its own day, every shelved tablet gives the same word, with
   the same values.
 
+Finishing:
+- You can't get stuck. From any state of the game, following her advice serves everyone who is left.
+  While a customer waits, `ask` always has a move that will be accepted. The search that suits it to
+  your signs isn't proved right, so its answer is tried on a copy of the game at each `ask`, and a
+  plain plan that's proved to work stands in if it fails. The build checks those plans against the
+  story, and stops if a customer has none.
+- A finished game has a letter for every sound.
+- Each tablet stays on record for the customer that it served, or for none if it was practice. The
+  tablets that a biography is told from are those on which a use first worked, was adopted and made
+  a letter. The alphabet has just the letters, oldest first.
+
+The proofs stop at the game's values: none is about how a typed line is parsed, or about the text
+that's printed. They take the tables of words, signs and customers as given, and suppose that memory
+and the stack don't run out. `ask`, and the rules for serving and practice, are proved not to panic.
+The rest is proved only for calls that return.
+
 ## What's only tested
-- That the values she picks sound out the word, and that she finds just the words that a tablet
-  could say, as when she's torn between two. This is compared with a plain model, on tablets of up
-  to three signs.
-- That no way of playing gets you stuck, that her advice works, and that a finished game has a letter
-  for every sound. Dozens of randomly played games check these.
-- The limit on lessons, the parsing of commands, and all that's printed, including the drawings and
-  the biographies.
+- All that's printed. Dozens of random games, with practice, mistakes and advice among the customers,
+  are typed in and compared with a plain model: what comes of each tablet, what she learns from it,
+  the rows under a request, and the whole of `tablets`, `read`, `story`, `script` and `signs`. The
+  model borrows the game's drawings of signs, and its wording of a word and of her speech, which have
+  examples of their own.
+- The parsing of commands, and that her advice can be typed in as it's printed.
+- That the search for advice finds a move without the plain plan's help.
+- Which values she records when a tablet says one word in two ways.
+- `spell`, and that very long lines and long sittings don't stop the game.
