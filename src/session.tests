@@ -28,6 +28,13 @@ test "a slip is explained" {
   expect answer(1, "fish=k ox=a star=ni").contains("fish=k, ox=a and star=ni are all new to me")
 }
 
+test "a letter with an old value is refused for that, and isn't denied to be a letter" {
+  expect answer(20, "snake eye barley=si ox house ox")
+    == "This one has to be in letters alone, and barley=si is an old value. The barley is a letter "
+      + "now, so leave the lesson off."
+  expect answer(20, "snake eye barley ox boat=ba").contains("that boat isn't a letter")
+}
+
 test "any line gets whole lines in answer, with no control characters" (line: Text) {
   var game = Game.new()
   text = respond(edit game, each(line, "write {line}", "fish={line}", "spell {line}")).text
