@@ -118,15 +118,20 @@ pub spec fn is_fit_for(customer: Customer, game: Game, marks: [Mark]) -> Bool {
   is_writable(game, marks) and if customer.needs_letters { are_letters(game.past(), marks) }
 }
 
-// The reason that's given for a refusal is true.
+spec fn is_taught(marks: [Mark], value: Value) -> Bool {
+  marks.has(Mark { sign: value.sign, lesson: value.role })
+}
+
+// The reason that's given for a refusal is true, of the very signs or lessons that it names.
 spec fn is_true_reason(refusal: Refusal, game: Game, marks: [Mark]) -> Bool {
   match refusal {
     :not_drawn_yet(sign) => not is_drawn(game.served(), sign)
       and any mark in marks { mark.sign == sign }
-    :too_many_lessons(_) => has_three_new_lessons(game.past(), marks)
-    :not_a_letter(sign) => any mark in marks {
-      mark.sign == sign and not is_plain_letter(game.past(), mark)
+    :too_many_lessons(lessons) => has_three_new_lessons(game.past(), marks) and every value: Value {
+      lessons.has(value) == (is_taught(marks, value) and not is_known(game.past(), value))
     }
+    :not_a_letter(sign) => not has_shrunk(game.past(), sign)
+      and any mark in marks { mark.sign == sign }
     :no_customer => game.customer() is none
   }
 }
