@@ -48,7 +48,7 @@ Reading, for tablets of any length and any shelf:
 Writing:
 - A tablet is refused exactly when it has a sign that isn't drawn yet or more than two new lessons,
   or it's for a customer and either nobody is waiting or it isn't in the letters alone that they ask
-  for. The kind of refusal is a true one.
+  for. The reason is true of the signs or lessons that it names.
 - Any other tablet serves the customer exactly when she reads it as their word, and then the next
   customer comes. In practice it's shelved exactly when she reads it as meant and it teaches her
   something, and it serves nobody.

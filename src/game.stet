@@ -34,6 +34,7 @@ pub type Refusal =
   | not_drawn_yet(Sign)
   | too_many_lessons(List<Value>)
   | not_a_letter(Sign)
+  | old_value(Value)  // A lesson gives a letter a value that it has lost.
   | no_customer
 
 pub fn Game.new() -> Game { Game { shelf: Shelf.new(), receipts: [] } }
@@ -132,6 +133,8 @@ spec fn is_true_reason(refusal: Refusal, game: Game, marks: [Mark]) -> Bool {
     }
     :not_a_letter(sign) => not has_shrunk(game.past(), sign)
       and any mark in marks { mark.sign == sign }
+    :old_value(value) =>
+      has_shrunk(game.past(), value.sign) and value.role != :first_sound and is_taught(marks, value)
     :no_customer => game.customer() is none
   }
 }
@@ -154,8 +157,10 @@ fn Game.check_only_letters(self, marks: [Mark]) {
   claim if fails Refusal(refusal) { is_true_reason(refusal, self, marks) }
 
   for mark in marks {
-    is_plain = mark.lesson is none or mark.lesson == :first_sound
-    if not (is_plain and is_letter(@past(), mark.sign)) { fail Refusal.not_a_letter(mark.sign) }
+    if not is_letter(@past(), mark.sign) { fail Refusal.not_a_letter(mark.sign) }
+    if mark.lesson is some(role) and role != :first_sound {
+      fail Refusal.old_value(Value { sign: mark.sign, role })
+    }
   }
 }
 

@@ -44,7 +44,11 @@ test "a lesson that's repeated, or already known, isn't new" {
 test "the last customers take nothing but letters" {
   var game = game_after(20)
   expect game.serve(marks("star eye barley ox house ox")) fails :not_a_letter(:star)
-  expect game.serve(marks("snake eye barley ox house ox=alu")) fails :not_a_letter(:ox)
+  expect game.serve(marks("snake eye barley ox house ox=alu")) fails :old_value(Value {
+    sign: :ox,
+    role: :whole_sound,
+  })
+
   expect game.serve(marks("snake=n eye barley ox house ox"))
 }
 

@@ -123,6 +123,10 @@ fn explain_refusal(refusal: Refusal) -> Text {
         + "two at a time.\" Try signs that she knows, practice another word first, or type ask."
     }
     :not_a_letter(sign) => "This one has to be in letters alone, and that {sign.name} isn't a letter. You can wear more down by practice, or type ask."
+    :old_value(value) => {
+      "This one has to be in letters alone, and {value.lesson()} is an old value. The "
+        + "{value.sign.name} is a letter now, so leave the lesson off."
+    }
     :no_customer => "Nobody is waiting, but you can still practice any word."
   }
 }
