@@ -20,6 +20,12 @@ test "a tablet that fails says why" {
   expect answer(3, "fish=ka ox=hint").contains("any hint goes last, of the kind goods")
 }
 
+test "she doesn't ask for a lesson that wouldn't help" {
+  expect answer(1, "fish=ka").ends_with("You smooth the clay over. It should say the name Kani.")
+  expect answer(1, "fish=picture star=ni")
+    .ends_with("You smooth the clay over. A picture can be read only when it stands alone.")
+}
+
 test "a slip is explained" {
   expect answer(0, "write ka") == `Signs go by their English names. For "ka", type fish=ka.`
   expect answer(0, "fish=a").ends_with("Try fish=picture, fish=ka, fish=k or fish=hint.")
