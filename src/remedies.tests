@@ -1,0 +1,106 @@
+// Writes tablets that fail, and checks that what the player is told to do about each would help.
+import random
+import ./apprentice { read_aloud }
+import ./commands { as_typed }
+import ./conventions { Mark, Tablet, knows }
+import ./game { Game }
+import ./helpers { game_after, random_spelling }
+import ./language { Word }
+import ./narration { glossed }
+import ./session
+import ./signs { Role, Sign, Value }
+
+fn candidates(past: [Tablet], marks: [Mark]) -> List<Word> {
+  match read_aloud(past, marks) {
+    :understood(reading) => [reading.word]
+    :torn(words) => words
+    :puzzled(_) => []
+  }
+}
+
+// One more lesson would rule out some word, and leave the one that's meant.
+fn a_lesson_would_help(past: [Tablet], marks: [Mark], meant: Word) -> Bool {
+  for at, mark in marks {
+    if mark.lesson is not none { continue }
+    for role in Role.all {
+      var taught = copy marks
+      taught[at].lesson = role
+      left = candidates(past, taught)
+      if left.has(meant) and left.size < candidates(past, marks).size { return true }
+    }
+  }
+
+  false
+}
+
+// How she took each mark of a tablet that puzzled her, and the lesson that it had.
+fn stumbles(past: [Tablet], marks: [Mark]) -> List<(Role, Role?)> {
+  :puzzled(attempt) = read_aloud(past, marks) else return []
+  List.filled_by(marks.size, at => (attempt[at].role, marks[at].lesson))
+}
+
+// Checks the advice, and returns which of its kinds it was.
+fn expect_helpful(advice: Str, past: [Tablet], marks: [Mark], meant: Word) -> Text {
+  if advice.starts_with("A hint of the kind {meant.kind.name} would settle it") {
+    for sign in Sign.all.filter(sign => sign.word.kind == meant.kind) {
+      expect candidates(past, marks + [Mark { sign, lesson: :hint }]) == [meant]
+    }
+
+    return "hint"
+  }
+
+  if advice.starts_with("A lesson can tell her") {
+    expect a_lesson_would_help(past, marks, meant)
+    return "lesson"
+  }
+
+  if advice.starts_with("She takes a sign for a picture until she has a lesson") {
+    expect stumbles(past, marks).has((:picture, none))
+    return "untaught picture"
+  }
+
+  if advice.starts_with("A picture can be read only when it stands alone") {
+    expect marks.size > 1 and marks.any(mark => mark.lesson == :picture)
+    return "taught picture"
+  }
+
+  expect advice.starts_with("It should say {glossed(meant)}")
+  "word"
+}
+
+// Mostly the lessons that she needs, but at times none, or any at all.
+fn careless_marks(edit rng: random.Rng, past: [Tablet], spelling: [Value]) -> List<Mark> {
+  spelling.map(value => {
+    lesson: Role? = match rng.below(8) {
+      0 => Role.all.get(rng.below(5))
+      else => if knows(past, value) { none } else { value.role }
+    }
+
+    Mark { sign: value.sign, lesson }
+  })
+}
+
+// Practices a word, or the wrong word, and returns the kind of advice if the tablet failed.
+fn try_a_word(edit game: Game, edit rng: random.Rng) -> Text? {
+  written = Word.all[rng.below(Word.all.size)]
+  meant = if rng.below(4) == 0 { Word.all[rng.below(Word.all.size)] } else { written }
+  marks =
+    careless_marks(edit rng, game.past(), try random_spelling(edit rng, written, game.signs()))
+  reply = session.respond(edit game, "practice {meant.name} {as_typed(marks)}")
+  text = reply.text.words().list().join(" ")
+  (_, advice) = text.cut_text("You smooth the clay over. ")
+  expect_helpful(try advice, game.past(), marks, meant)
+}
+
+test "whatever she has learned, the advice for a tablet that fails would help" {
+  set_time_limit(120s)
+  var kinds = Set<Text>()
+  for seed in 0..24 {
+    var game = game_after(3 + seed % 8), rng = random.new(u64(seed))
+    for _ in 0..300 {
+      if try_a_word(edit game, edit rng) is some(kind) { kinds.add(kind) }
+    }
+  }
+
+  expect kinds == Set.of(["hint", "lesson", "untaught picture", "taught picture", "word"])
+}
