@@ -109,16 +109,18 @@ pub fn reading_scene(past: [Tablet], marks: [Mark], outcome: Outcome) -> Text {
 }
 
 // What to try after a tablet wasn't read as it was meant.
-pub fn remedy(outcome: Outcome, meant: Word) -> Text {
+pub fn remedy(marks: [Mark], outcome: Outcome, meant: Word) -> Text {
   advice = match outcome {
     :torn(words) if words.all(word => word.sounds == meant.sounds) =>
       "A hint of the kind {meant.kind.name} would settle it, as the last sign."
-    :torn(_) => "A lesson can tell her which value a sign has here."
+    :torn(words) if words.has(meant) => "A lesson can tell her which value a sign has here."
+    :puzzled(_) if marks.any(mark => mark.lesson == :picture) =>
+      "A picture can be read only when it stands alone."
     :puzzled(attempt) if attempt.any(value => value.role == :picture) =>
       "She takes a sign for a picture until she has a lesson in it, or has adopted another use."
     :puzzled(attempt) if attempt.any(value => value.role == :hint) =>
       "It should say {glossed(meant)}, and any hint goes last, of the kind {meant.kind.name}."
-    :puzzled(_) | :understood(_) => "It should say {glossed(meant)}."
+    :torn(_) | :puzzled(_) | :understood(_) => "It should say {glossed(meant)}."
   }
 
   paragraph("You smooth the clay over. {advice}")

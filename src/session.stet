@@ -41,7 +41,9 @@ fn write(edit game: Game, marks: [Mark]) -> Text {
   customer = game.customer() else fail Refusal.no_customer
   outcome = read_aloud(game.past(), marks)
   scene = narration.reading_scene(game.past(), marks, outcome)
-  if not game.serve(marks) { return scene + narration.remedy(outcome, customer.wants) }
+  if not game.serve(marks) {
+    return scene + narration.remedy(marks, outcome, customer.wants)
+  }
 
   next = if game.customer() is none { ending(game) } else { look(game) }
   "{scene}{shelving(game)}\n{narration.farewell(customer)}\n{next}"
@@ -53,7 +55,7 @@ fn practice(edit game: Game, word: Word, marks: [Mark]) -> Text {
   scene + match game.practice(marks, word) {
     :shelved => shelving(game)
     :nothing_new => "That's right, but it teaches her nothing new, so you reuse the clay.\n"
-    :misread => narration.remedy(outcome, word)
+    :misread => narration.remedy(marks, outcome, word)
   }
 }
 
