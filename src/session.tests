@@ -41,6 +41,21 @@ test "a letter with an old value is refused for that, and isn't denied to be a l
   expect answer(20, "snake eye barley ox boat=ba").contains("that boat isn't a letter")
 }
 
+test "what she says to type for a sign's sound works in story too" {
+  expect answer(0, "story ka").ends_with("type fish=ka.")
+  expect answer(0, "story fish=ka") == answer(0, "story fish")
+}
+
+test "the herder's example works after the ox has worn down" {
+  var game = Game.new()
+  for line in ["seed jar=t ox=a", "woman woman=m ox=a", "snake star=n ox=a"] {
+    _ = respond(edit game, "practice {line}")
+  }
+
+  expect respond(edit game, "look").text.ends_with("Type:\n  write ox=picture\n")
+  expect respond(edit game, "write ox=picture").text.contains("Customer 2 of 21")
+}
+
 test "any line gets whole lines in answer, with no control characters" (line: Text) {
   var game = Game.new()
   text = respond(edit game, each(line, "write {line}", "fish={line}", "spell {line}")).text
