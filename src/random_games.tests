@@ -131,3 +131,28 @@ test "a random game goes as the model says, and its pages tell what happened" {
 
   expect_same_pages(edit game, model)
 }
+
+test "the example under a request serves the customer, whatever was practiced first" {
+  set_time_limit(120s)
+  var game = Game.new(), model = Model {}, rng = random.new(each(0..8))
+  while customers[model.served..].any(customer => customer.example is not none) {
+    served = model.served
+    for _ in 0..500 {
+      line = random_line(edit rng, edit game, model, practice_in_ten: 10)
+      expect_same_turn(edit game, edit model, line)
+    }
+
+    if answer(edit game, "look").lines().first_where(row => row.starts_with("  write "))
+        is some(example) {
+      expect_same_turn(edit game, edit model, example)
+      expect model.served == served + 1
+    }
+
+    while model.served == served {
+      line = random_line(edit rng, edit game, model, practice_in_ten: 0)
+      expect_same_turn(edit game, edit model, line)
+    }
+
+    expect_same_pages(edit game, model)
+  }
+}

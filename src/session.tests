@@ -46,6 +46,13 @@ test "what she says to type for a sign's sound works in story too" {
   expect answer(0, "story fish=ka") == answer(0, "story fish")
 }
 
+test "what she says to type for a sign's sound is understood, in any command" {
+  command = each("write", "write ox", "practice seed", "story")
+  slip = answer(20, "{command} {each(Sign.all).word.sounds}")
+  instead = slip.cut_text(", type ").1 else panic("she doesn't say what to type")
+  _ = commands.parse("{command} {instead.trim_suffix(".")}")
+}
+
 test "the herder's example works after the ox has worn down" {
   var game = Game.new()
   for line in ["seed jar=t ox=a", "woman woman=m ox=a", "snake star=n ox=a"] {
