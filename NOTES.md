@@ -40,4 +40,5 @@
 - A biography's "It has since been in N more words" counts only new words that used the first sound.
 - Under a request, a row (Pictures, Noticed, Adopted, Letters) is left out when it's empty.
 - `spell` uses the village's nearest sounds, drops what has none, and records nothing.
+- `story` takes a sign with or without a lesson, as in `story fish=ka`.
 - Commands that are piped in are echoed, so that the output reads as a transcript.

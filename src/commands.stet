@@ -77,7 +77,7 @@ pub fn parse(line: Str) -> Command {
     ["read", digits] if digits.to_int() is some(number) => :reread(number)
     ["read", ..] => fail Mistake.usage("read 2")
     ["script"] => :script
-    ["story", name] => :story(parse_sign(name))
+    ["story", mark] => :story(parse_mark(mark).sign)
     ["story", ..] => fail Mistake.usage("story fish")
     ["spell"] => fail Mistake.usage("spell Ada")
     ["spell", ..] => :spell(typed[1..].join(" "))

@@ -3,7 +3,7 @@
 // Every sound needs a sign by the fifth customer, whose word is the first that can take more than
 // two lessons. Otherwise a player could get stuck there, and plans.stet stops the build.
 import ./language { Word }
-import ./signs { Sign }
+import ./signs { Sign, Value }
 
 pub data Customer {
   who: Text,
@@ -11,7 +11,7 @@ pub data Customer {
   request: Text,
   thanks: Text,
   tip: Text? = none,
-  example: Text? = none,       // A command that goes with the tip.
+  example: List<Value> = [],   // A tablet that goes with the tip.
   new_signs: List<Sign> = [],  // The scribe gains these once the customer is served.
   needs_letters: Bool = false,
 }
@@ -24,7 +24,7 @@ pub const customers: List<Customer> = [
     wants: :ox,
     request: "A herder is lending his ox to his brother, and he knows his brother. He wants it in clay.",
     tip: "An ox can be drawn. Type:",
-    example: "write ox",
+    example: [Value { sign: :ox, role: :picture }],
     thanks: "He strides off into the sunrise, and you sketch him as he goes.",
     new_signs: [:man, :sun],
   },
@@ -33,7 +33,7 @@ pub const customers: List<Customer> = [
     wants: :kani,
     request: "The ferrywoman wants her name on her boat. \"Not a picture of a woman. Me.\"",
     tip: "A name can't be drawn, but a fish is \"ka\" and a star is \"ni\". Give Nisaba a lesson for each sign:",
-    example: "write fish=ka star=ni",
+    example: [Value { sign: :fish, role: :whole_sound }, Value { sign: :star, role: :whole_sound }],
     thanks: "\"A fish and a star, and it's me?\" She's so pleased that she rows you up and down until moonrise.",
     new_signs: [:boat, :water, :moon],
   },
@@ -50,7 +50,7 @@ pub const customers: List<Customer> = [
     wants: :debt,
     request: "The potter is owed for nine jars. Last time she drew a fish for it, and was paid a fish.",
     tip: "Two words sound like \"ka\". End with a silent sign of the right kind:",
-    example: "write fish=ka jar=hint",
+    example: [Value { sign: :fish, role: :whole_sound }, Value { sign: :jar, role: :hint }],
     thanks: "She shakes your hand, and goes to call at a certain house with a glint in her eye.",
     new_signs: [:hand, :house, :eye],
   },

@@ -211,6 +211,16 @@ pub fn palette_page(model: Model) -> Text {
   rows.filter(row => row.size > 1).map(row => row.join(" ")).join(" ")
 }
 
+// The command that ends the request.
+pub fn example(model: Model) -> Str {
+  match model.served {
+    0 => if model.letters.has(:ox) { "write ox=picture" } else { "write ox" }
+    1 => "write fish=ka star=ni"
+    3 => "write fish=ka jar=hint"
+    else => ""
+  }
+}
+
 pub fn signs_page(model: Model) -> Text {
   var page = "SIGN WORD KIND SHE READS IT AS (? is still being learned)"
   for sign in Sign.all.filter(sign => model.drawn.has(sign)) {

@@ -1,5 +1,6 @@
 // Tells the player what happens in the yard.
 import ./apprentice { Outcome }
+import ./commands { as_typed }
 import ./conventions { Mark, Tablet, is_adopted, is_letter, is_progress, words_using }
 import ./customers { Customer, customers }
 import ./drawing { Figure }
@@ -63,11 +64,22 @@ fn task(customer: Customer) -> Text {
   text
 }
 
+// An example spells out its lessons, but a picture needs none until its sign has worn down.
+fn example_marks(past: [Tablet], example: [Value]) -> List<Mark> {
+  example.map(value => {
+    is_plain = value.role == :picture and not is_letter(past, value.sign)
+    Mark { sign: value.sign, lesson: if is_plain { none } else { value.role } }
+  })
+}
+
 pub fn request(game: Game, customer: Customer) -> Text {
   var text = "--- Customer {game.served() + 1} of {customers.size}: {customer.who} ---\n"
   text.add("{paragraph(customer.request)}\n{paragraph(task(customer))}{palette(game)}")
   if customer.tip is some(tip) { text.add("\n{paragraph(tip)}") }
-  if customer.example is some(example) { text.add("  {example}\n") }
+  if not customer.example.is_empty() {
+    text.add("  write {as_typed(example_marks(game.past(), customer.example))}\n")
+  }
+
   text
 }
 

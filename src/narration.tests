@@ -40,8 +40,8 @@ expect task(customers[20]) == "Write the name Nisaba, in letters alone."
 
 test "each example serves its customer" {
   for served, customer in customers {
-    example = customer.example else continue
+    if customer.example.is_empty() { continue }
     var game = game_after(served)
-    expect game.serve(marks(example.trim_prefix("write ")))
+    expect game.serve(example_marks(game.past(), customer.example))
   }
 }

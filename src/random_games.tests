@@ -105,7 +105,7 @@ fn expect_same_pages(edit game: Game, model: Model) {
   }
 
   if customers.get(model.served) is some(customer) {
-    ending = "{model_pages.palette_page(model)} {customer.tip else ""} {customer.example else ""}"
+    ending = "{model_pages.palette_page(model)} {customer.tip else ""} {model_pages.example(model)}"
     expect on_one_line(answer(edit game, "look")).ends_with(". {on_one_line(ending)}")
   }
 
@@ -135,7 +135,7 @@ test "a random game goes as the model says, and its pages tell what happened" {
 test "the example under a request serves the customer, whatever was practiced first" {
   set_time_limit(120s)
   var game = Game.new(), model = Model {}, rng = random.new(each(0..8))
-  while customers[model.served..].any(customer => customer.example is not none) {
+  while customers[model.served..].any(customer => not customer.example.is_empty()) {
     served = model.served
     for _ in 0..500 {
       line = random_line(edit rng, edit game, model, practice_in_ten: 10)
