@@ -1,3 +1,4 @@
+import ./archive
 import ./helpers { game_after, marks }
 
 fn told(game: Game, sign: Sign) -> Text { story(game, sign).lines()[4..].join(" ") }
@@ -47,4 +48,14 @@ test "the chart has the letters, oldest first, and says which sounds are left" {
     "There's no letter yet for b, i, k, l, m, n or u.",
   ]
   expect script(Game.new()).starts_with("No sign has worn down yet.")
+}
+
+test "a letter that's said to have been drawn as itself was" {
+  var game = Game.new()
+  _ = game.practice(marks("jar=t ox=a"), :seed)
+  _ = game.practice(marks("woman=m ox=a"), :woman)
+  _ = game.practice(marks("star=n ox=a"), :snake)
+  expect game.serve(marks("ox=picture"))
+  expect told(game, :ox).contains("It was drawn as itself for the herder (tablet 4).")
+  expect archive.reread(game, 4).contains("| (o o) |")
 }
