@@ -32,34 +32,50 @@ fn shape(sign: Sign, wear: Int) -> Shape {
 }
 
 // The rows of a tablet, without its top and bottom edges.
-fn clay(values: [Value], wear: [Int]) -> Text {
-  if values.size > 10 {
-    return clay(values[..10], wear[..10]) + clay(values[10..], wear[10..])
+fn clay(faces: [Shape], captions: [Text]) -> Text {
+  if faces.size > 10 {
+    return clay(faces[..10], captions[..10]) + clay(faces[10..], captions[10..])
   }
 
   var page = ""
-  for row in 0..3 {
-    page.add(" | ")
-    for at, value in values { page.add("{shape(value.sign, wear[at])[row]} ") }
-    page.add("| ")
+  for row in 0..3 { page.add(" | {faces.map(face => face[row]).join(" ")} | ") }
+  "{page}{captions.join(" ")} "
+}
+
+// Whatever is read as a picture looks like one, and any other sign is as worn as it then was.
+fn clay_as_read(values: [Value], wear: [Int]) -> Text {
+  faces = List.filled_by(values.size, at => {
+    is_revived = values[at].role == :picture and wear[at] >= 3
+    shape(values[at].sign, if is_revived { 0 } else { wear[at] })
+  })
+
+  clay(faces, values.map(value => match value.role {
+    :picture => "{value.sign.name}"
+    :whole_sound => "{value.sign.word.sounds}"
+    :first_sound => "{sound(value.sign)}"
+    :hint => "({value.sign.word.kind.name})"
+  }))
+}
+
+// A tablet that has just been handed to her, and what she says.
+pub fn scene(model: Model, marks: [Mark]) -> Text {
+  wear = marks.map(mark => model.numbers(mark.sign, :first_sound).size)
+  outcome = model.read(marks)
+  rows = match outcome {
+    :understood(reading) => clay_as_read(reading.values, wear)
+    :puzzled(attempt) => clay_as_read(attempt, wear)
+    :torn(_) => {
+      clay(List.filled_by(marks.size, at => shape(marks[at].sign, wear[at])), marks.map(_ => "?"))
+    }
   }
 
-  for value in values {
-    page.add(match value.role {
-      :picture => "{value.sign.name} "
-      :whole_sound => "{value.sign.word.sounds} "
-      :first_sound => "{sound(value.sign)} "
-      :hint => "({value.sign.word.kind.name}) "
-    })
-  }
-
-  page
+  "{rows}Nisaba reads: {speech(outcome)}"
 }
 
 pub fn tablet_page(model: Model, number: Int) -> Text {
   entry = model.shelf[number - 1]
   var page = "Tablet {number}, written {occasion(entry)}: {as_typed(entry.marks)} "
-  page.add(clay(entry.reading.values, entry.wear))
+  page.add(clay_as_read(entry.reading.values, entry.wear))
   page.add("Nisaba thinks back to that day, and reads: {speech(:understood(entry.reading))} ")
 
   var changes = List<Text>()

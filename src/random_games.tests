@@ -13,6 +13,12 @@ import ./signs { Role, Sign }
 
 fn on_one_line(text: Str) -> Text { text.words().list().join(" ") }
 
+// The words of a page, without the top and bottom edges of its tablets.
+fn content(page: Str) -> Text {
+  rows = page.lines().filter(row => not row.starts_with("  .--") and not row.starts_with("  '--"))
+  on_one_line(rows.join(" "))
+}
+
 fn answer(edit game: Game, line: Str) -> Text { session.respond(edit game, line).text }
 
 // Mostly a fair try at the word, but at times with a lesson missing, or a sign that doesn't belong.
@@ -51,13 +57,14 @@ fn random_line(edit rng: random.Rng, edit game: Game, model: Model, practice_in_
 
 fn expect_same_turn(edit game: Game, edit model: Model, line: Str) {
   served = model.served
-  verdict = match commands.parse(line) {
-    :write(marks) => model.serve(marks)
-    :practice(word, marks) => model.practice(marks, word)
+  (scene, verdict) = match commands.parse(line) {
+    :write(marks) => (model_pages.scene(model, marks), model.serve(marks))
+    :practice(word, marks) => (model_pages.scene(model, marks), model.practice(marks, word))
     else => panic("only tablets are typed here")
   }
 
-  text = on_one_line(answer(edit game, line))
+  text = content(answer(edit game, line))
+  expect text.starts_with(on_one_line(scene)) == (verdict is :misread | :nothing_new | :shelved)
   expect text.contains(match verdict {
     :not_drawn => "You haven't learned to draw"
     :too_many_lessons => "are all new to me"
@@ -84,11 +91,7 @@ fn expect_same_turn(edit game: Game, edit model: Model, line: Str) {
 }
 
 fn expect_page(edit game: Game, line: Str, expected: Str) {
-  rows = answer(edit game, line)
-    .lines()
-    .filter(row => not row.starts_with("  .--") and not row.starts_with("  '--"))
-    .join(" ")
-  expect on_one_line(rows) == on_one_line(expected)
+  expect content(answer(edit game, line)) == on_one_line(expected)
 }
 
 fn expect_same_pages(edit game: Game, model: Model) {
