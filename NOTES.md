@@ -30,7 +30,8 @@
 - If a tablet could be more than one word, she doesn't guess, and it fails.
 - If a tablet says one word in two ways, she prefers, from the left, a sign's whole sound, then its
   first sound, then its hint. Only that reading is recorded.
-- A letter can be given an old value by a lesson, but she never adopts that again.
+- A letter can be given an old value by a lesson, but she never adopts that again. It's still drawn as
+  the letter, unless the value is its picture.
 - Both pictures for a sound can become letters. `spell` uses the older one.
 - Practice counts as recorded use. A practice tablet that teaches her nothing isn't shelved.
 - The last two customers take letters alone.

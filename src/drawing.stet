@@ -1,7 +1,7 @@
 // Draws signs side by side, and on tablets.
 import unicode
 import ./conventions { Tablet }
-import ./shapes { Shape, shape_after }
+import ./shapes { Shape, shape_after, shape_as }
 import ./signs { Sign, Value }
 
 const signs_per_row = 10
@@ -53,8 +53,7 @@ fn caption(value: Value) -> Text {
 
 // Draws the signs in the shapes of their day, with what each was read as beneath it.
 pub fn tablet(past: [Tablet], values: [Value]) -> Text {
-  figures =
-    values.map(value => Figure { shape: shape_after(past, value.sign), caption: caption(value) })
+  figures = values.map(value => Figure { shape: shape_as(past, value), caption: caption(value) })
   figures.chunks(signs_per_row).map(row => on_clay(row)).join("")
 }
 

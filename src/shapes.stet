@@ -81,3 +81,9 @@ pub fn shape_after(past: [Tablet], sign: Sign) -> Shape {
   if is_letter(past, sign) { return letter_shape(sign) }
   if is_adopted(past, Value { sign, role: :first_sound }) { worn(sign) } else { picture(sign) }
 }
+
+// How the sign is drawn to be read with this value. A lesson can bring a letter's picture back.
+pub fn shape_as(past: [Tablet], value: Value) -> Shape {
+  if value.role == :picture and is_letter(past, value.sign) { return picture(value.sign) }
+  shape_after(past, value.sign)
+}
