@@ -3,6 +3,18 @@ import ./language
 
 expect pronounce("Zoë") == "sui" and pronounce("Max") == "maks" and pronounce("O'Hara") == "uala"
 
+test "a letter with a stroke, or two joined in one, has a sound too" {
+  expect pronounce("Søren") == "sulin" and pronounce("Łukasz") == "lukass"
+  expect pronounce("Strauß") == "stlauss" and pronounce("Þóra") == "tula"
+}
+
+test "no letter of Europe's Latin alphabets is silent, but for the kinds of h" {
+  letter = Char.of(u32(each(0xc0..0x180))) else panic("these are all characters")
+  if unicode.is_letter(letter) {
+    expect pronounce("{letter}").is_empty() == "ĤĥĦħ".chars.has(letter)
+  }
+}
+
 test "anything is pronounced in the village's sounds" (text: Text) {
   expect pronounce(text).bytes.all(sound => language.sounds.has(sound))
 }
