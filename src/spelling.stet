@@ -1,5 +1,5 @@
 // Writes the player's own words in their letters, as the village would say them.
-import unicode
+import text_search
 import ./biography { alphabet }
 import ./conventions { Tablet }
 import ./drawing
@@ -12,7 +12,7 @@ table nearest_sounds(letter: Char) -> Str {
   'o' or 'u' or 'w'        => "u"
   'b' or 'f' or 'p' or 'v' => "b"
   'c' or 'g' or 'k' or 'q' => "k"
-  'd' or 't'               => "t"
+  'd' or 't' or 'þ'        => "t"
   'l' or 'r'               => "l"
   'm'                      => "m"
   'n'                      => "n"
@@ -23,7 +23,7 @@ table nearest_sounds(letter: Char) -> Str {
 
 // Accents are dropped, and so is anything that the village has no sound for, such as "h".
 fn pronounce(word: Str) -> Text {
-  unicode.nfd(unicode.lower(word)).chars.map(letter => nearest_sounds(letter)).join("")
+  text_search.fold(word).chars.map(letter => nearest_sounds(letter)).join("")
 }
 
 fn sounds_in(word: Str) -> List<Text> { word.chars.map(sound => "{sound}") }

@@ -1,3 +1,4 @@
+import unicode
 import ./helpers { game_after, taught }
 import ./language
 
