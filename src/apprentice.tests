@@ -38,6 +38,14 @@ test "a sign with two sounds can leave her torn, until a lesson settles it" {
   expect heard(past, "woman mouth=s") == "promise"
 }
 
+test "of two ways to say one word, she records the whole sound, which wears nothing down" {
+  past = taught("snake=na snake=n ox=a ox=hint", 2)
+  expect read_aloud(past, marks("snake ox")) is :understood(reading)
+    and reading.values.map(value => value.lesson()) == ["snake=na", "ox=hint"]
+  expect read_aloud(past, marks("snake=n ox")) is :understood(reading)
+    and reading.values.map(value => value.lesson()) == ["snake=n", "ox=a"]
+}
+
 test "a letter has its old values only by a lesson" {
   past = taught("fish=k", 3) + taught("fish=ka star=ni", 2)
   expect heard(past, "fish") == "fish=k?"

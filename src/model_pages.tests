@@ -1,6 +1,7 @@
 // What the game's pages should say, going by the model's diary. Spaces and line breaks don't count.
 import ./commands { as_typed }
 import ./conventions { Mark }
+import ./customers { customers }
 import ./model { Entry, Model }
 import ./narration { glossed, speech }
 import ./prose { listing }
@@ -185,6 +186,14 @@ pub fn script_page(model: Model) -> Text {
   page
 }
 
+// The news of a letter, which points to the first tablet where the sign had another value.
+fn announcement(model: Model, sign: Sign) -> Text {
+  older = [Role.picture, :whole_sound, :hint].flat_map(role => model.numbers(sign, role)).min()
+  "{portrait(model, sign)} The {sign.name} has worn down into a letter! From today, "
+    + "{shapes.letter(sign)} says \"{sound(sign)}\" and nothing else. You still type it as {sign.name}."
+    + (older.map(number => " To see it in its old days, type read {number}.") else "")
+}
+
 // What she takes from the newest tablet, in any order.
 pub fn news(model: Model) -> List<Text> {
   entry = model.shelf[model.shelf.size - 1]
@@ -193,7 +202,7 @@ pub fn news(model: Model) -> List<Text> {
     numbers = model.numbers(value.sign, value.role)
     if value.role == :picture or numbers.last() != model.shelf.size { continue }
     if value.role == :first_sound and numbers.size == 3 {
-      notes.push_unique("The {value.sign.name} has worn down into a letter!")
+      notes.push_unique(announcement(model, value.sign))
     } else if not model.letters.has(value.sign) and numbers.size <= 2 {
       notes.push_unique(
         if numbers.size == 1 {
@@ -206,6 +215,12 @@ pub fn news(model: Model) -> List<Text> {
   }
 
   notes
+}
+
+// A player who leaves before the ending sees their letters, if they have any.
+pub fn parting_page(model: Model) -> Text {
+  is_unseen = model.served < customers.size and not model.letters.is_empty()
+  "{if is_unseen { script_page(model) } else { "" }} You put down the reed."
 }
 
 // The rows under a customer's request.

@@ -77,9 +77,15 @@ fn expect_same_turn(edit game: Game, edit model: Model, line: Str) {
   expect game.served() == model.served
   expect game.past().map(tablet => tablet.reading) == model.shelf.map(entry => entry.reading)
   news = if verdict == :shelved { model_pages.news(model) } else { List<Text>() }
-  expect news.all(note => text.contains(note))
+  expect news.all(note => text.contains(on_one_line(note)))
   expect news.size
     == ["She notices", "She adopts", "has worn down into"].sum(cue => text.count(cue))
+  if served < model.served {
+    gifts = customers[served].new_signs.map(sign => "{sign.name} \"{sign.word.sounds}\"")
+    expect text.contains("You can now draw:") == not gifts.is_empty()
+    expect text.contains(gifts.join(" "))
+  }
+
   if served < model.served == customers.size {
     expect text.contains(on_one_line(model_pages.script_page(model)))
     expect not text.contains("no letter yet")
@@ -99,6 +105,7 @@ fn expect_same_pages(edit game: Game, model: Model) {
   expect_page(edit game, "tablets", model_pages.catalog_page(model))
   expect_page(edit game, "signs", model_pages.signs_page(model))
   expect_page(edit game, "script", model_pages.script_page(model))
+  expect_page(edit game, "quit", model_pages.parting_page(model))
   for sign in model.drawn {
     expect_page(edit game, "story {sign.name}", model_pages.story_page(model, sign))
   }
