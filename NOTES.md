@@ -6,7 +6,9 @@
 - **What is a value that the apprentice "has been given"?** Each sign's picture, and any lesson that
   the player attaches to a sign on a tablet. A lesson holds for that place on that tablet alone.
 - **Should a game be saved?** The spec doesn't ask for it, so the program touches no file, and a game
-  lasts one sitting.
+  lasts one sitting. `quit` and the end of the input don't ask before they end it.
+- **Should a biography go strictly by date?** It tells a sign's uses as a picture, a whole sound and a
+  hint first, and then its wearing down, even if a lesson brought one of those uses back afterward.
 
 ## Rules that must always hold
 1. The apprentice reads a sign only with a value that I gave her, or that she picked up from tablets
@@ -40,6 +42,10 @@
 - Letters that wear down on the same tablet rank in the order that `signs` lists them.
 - A biography's "It has since been in N more words" counts only new words that used the first sound.
 - Under a request, a row (Pictures, Noticed, Adopted, Letters) is left out when it's empty.
-- `spell` uses the village's nearest sounds, drops what has none, and records nothing.
+- `spell` uses the village's nearest sounds, and records nothing. It drops what has none, such as "h",
+  digits and other alphabets, and says so only if nothing is left.
+- `practice tuni` and `practice lisan` mean the names. The words that sound like them go by their
+  meanings, `tomorrow` and `song`.
+- A lesson has no spaces around its `=`.
 - `story` takes a sign with or without a lesson, as in `story fish=ka`.
 - Commands that are piped in are echoed, so that the output reads as a transcript.

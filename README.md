@@ -68,18 +68,19 @@ Finishing:
   tablets that a biography is told from are those on which a use first worked, was adopted and made
   a letter. The alphabet has just the letters, oldest first.
 
-The proofs stop at the game's values: none is about how a typed line is parsed, or about the text
-that's printed. They take the tables of words, signs and customers as given, and suppose that memory
-and the stack don't run out. `ask`, and the rules for serving and practice, are proved not to panic.
-The rest is proved only for calls that return.
+The proofs stop at the game's values: none is about how a typed line is parsed, that it reaches the
+right rule, or the text that's printed. They take the tables of words, signs and customers as given,
+and suppose that memory and the stack don't run out. `ask`, and the rules for serving and practice,
+are proved not to panic. The rest is proved only for calls that return.
 
 ## What's only tested
 - All that's printed. Dozens of random games, with practice, mistakes and advice among the customers,
-  are typed in and compared with a plain model: what comes of each tablet, what she learns from it,
-  the rows under a request, and the whole of `tablets`, `read`, `story`, `script` and `signs`. The
-  model borrows the game's drawings of signs, and its wording of a word and of her speech, which have
-  examples of their own.
-- The parsing of commands, and that her advice can be typed in as it's printed.
+  are typed in and compared with a plain model: how each tablet is drawn and read, what comes of it,
+  what she learns from it, the rows under a request, and the whole of `tablets`, `read`, `story`,
+  `script`, `signs` and `quit`. The model borrows the game's drawings of signs, and its wording of a
+  word and of her speech, which have examples of their own. So does the wording of a refusal.
+- The parsing of commands, and that her advice and a request's example work as they're printed.
+- That what you're told to try after a misreading would help.
 - That the search for advice finds a move without the plain plan's help.
 - Which values she records when a tablet says one word in two ways.
 - `spell`, and that very long lines and long sittings don't stop the game.
