@@ -78,7 +78,8 @@ are proved not to panic. The rest is proved only for calls that return.
   are typed in and compared with a plain model: how each tablet is drawn and read, what comes of it,
   what she learns from it, the rows under a request, and the whole of `tablets`, `read`, `story`,
   `script`, `signs` and `quit`. The model borrows the game's drawings of signs, and its wording of a
-  word and of her speech, which have examples of their own. So does the wording of a refusal.
+  word and of her speech, which have examples of their own. The wording of a refusal has only
+  examples.
 - The parsing of commands, and that her advice and a request's example work as they're printed.
 - That what you're told to try after a misreading would help.
 - That the search for advice finds a move without the plain plan's help.
