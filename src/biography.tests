@@ -1,5 +1,6 @@
 import ./archive
-import ./helpers { game_after, marks }
+import ./helpers { game_after, marks, walkthrough }
+import ./session
 
 fn told(game: Game, sign: Sign) -> Text { story(game, sign).lines()[4..].join(" ") }
 
@@ -58,4 +59,74 @@ test "a letter that's said to have been drawn as itself was" {
   expect game.serve(marks("ox=picture"))
   expect told(game, :ox).contains("It was drawn as itself for the herder (tablet 4).")
   expect archive.reread(game, 4).contains("| (o o) |")
+}
+
+// The game once these lines have been typed, each of which shelves a tablet.
+fn game_from(lines: [Text]) -> Game {
+  var game = Game.new()
+  for line in lines {
+    expect session.respond(edit game, line).text.contains("It goes on the shelf")
+  }
+
+  game
+}
+
+test "a hint that came after the letter is told after it" {
+  game = game_from(walkthrough()[..17].map(line => line.replace("barley", "mouth")))
+  expect told(game, :mouth)
+    == `The mouth began as a picture, "sa". `
+      + `It first said just "s" in "mas" (promise), for the sweethearts (tablet 6). `
+      + `Nisaba adopted that after "snika" (luck), for the gambler (tablet 7). `
+      + `It became a letter in "aska" (drought), for the well digger (tablet 8). `
+      + `It has since been in 4 more words. `
+      + `Later it stood silent, as a hint of body, in "lisan" (song).`
+}
+
+test "a hint on the tablet that made the letter is told just before it" {
+  var game = Game.new()
+  while game.customer() is not none {
+    suggestion = session.respond(edit game, "ask").text.lines()[1]
+    expect session.respond(edit game, suggestion).text.contains("It goes on the shelf")
+  }
+
+  expect told(game, :eye)
+    == `The eye began as a picture, "in". `
+      + `It first said just "i" in "misk" (dream), for the weaver's child (tablet 15). `
+      + `Nisaba adopted that after the name Timba, for the widower (tablet 16). `
+      + `It stood silent, as a hint of body, in "lisan" (song). `
+      + `It became a letter in "lisan" (song), for the singer (tablet 17). `
+      + `It has since been in 4 more words.`
+}
+
+test "a sign that isn't a letter is told by date too" {
+  expect told(game_from(["practice seed jar=t ox=a", "practice jar jar=tu"]), :jar)
+    == `The jar began as a picture, "tu". `
+      + `It first said just "t" in "ta" (seed), in practice (tablet 1). `
+      + `It lent its whole sound to "tu" (jar).`
+}
+
+test "a use can be told before the letter, after it, or both" {
+  game = game_from([
+    "practice goat star=ni woman=ma",
+    "practice woman woman=m ox=a",
+    "practice snake star=n ox=a",
+    "practice goat star=ni woman=m ox",
+    "practice mani woman ox star=ni",
+    "write ox=picture",
+    "write fish=ka star=ni",
+    "write woman=ma star",
+  ])
+  expect told(game, :woman)
+    == `The woman began as a picture, "ma". It lent its whole sound to "nima" (goat). `
+      + `It first said just "m" in "ma" (woman), in practice (tablet 2). `
+      + `Nisaba adopted that after "nima" (goat), in practice (tablet 4). `
+      + `It became a letter in the name Mani, in practice (tablet 5). `
+      + `Later it lent its whole sound to the name Mani.`
+  expect told(game, :ox)
+    == `The ox began as a picture, "alu". `
+      + `It first said just "a" in "ma" (woman), in practice (tablet 2). `
+      + `Nisaba adopted that after "na" (snake), in practice (tablet 3). `
+      + `It became a letter in "nima" (goat), in practice (tablet 4). `
+      + `It has since been in 1 more word. `
+      + `Later it was drawn as itself for the herder (tablet 6).`
 }
