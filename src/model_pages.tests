@@ -113,41 +113,53 @@ fn portrait(model: Model, sign: Sign) -> Text {
     + "{sign.word.sounds} {sound(sign)}"
 }
 
+// What a biography says of a use on coming to this tablet. It's nothing, unless the tablet is the
+// use's first, or its first since the sign became a letter.
+fn use_told_at(model: Model, sign: Sign, role: Role, number: Int) -> Text {
+  last_old_day = model.numbers(sign, :first_sound).get(2) else model.shelf.size
+  is_later = number > last_old_day
+  numbers = model.numbers(sign, role).filter(other => (other > last_old_day) == is_later)
+  if numbers.first() != number { return "" }
+  (it, words) = (if is_later { "Later it" } else { "It" }, words_on(model, numbers))
+  match role {
+    :picture => "{it} was drawn as itself {occasion(model.shelf[number - 1])} (tablet {number}). "
+    :whole_sound => "{it} lent its whole sound to {words}. "
+    :hint => "{it} stood silent, as a hint of {sign.word.kind.name}, in {words}. "
+    :first_sound => panic("that's told as wear")
+  }
+}
+
+// What a biography says of the sign's wearing down, on coming to this tablet.
+fn wear_told_at(model: Model, sign: Sign, number: Int) -> Text {
+  numbers = model.numbers(sign, :first_sound)
+  match numbers.find(number) {
+    some(0) => "It first said just \"{sound(sign)}\" in {mention(model, number)}. "
+    some(1) => "Nisaba adopted that after {mention(model, number)}. "
+    some(2) => "It became a letter in {mention(model, number)}. " + match numbers.size {
+      3 => ""
+      4 => "It has since been in 1 more word. "
+      else => "It has since been in {numbers.size - 3} more words. "
+    }
+    else => ""
+  }
+}
+
+// This walks along the shelf, so that its sentences can only come in the order of their dates.
 pub fn story_page(model: Model, sign: Sign) -> Text {
   var page = "{portrait(model, sign)} The {sign.name} began as a picture, \"{sign.word.sounds}\". "
   if model.shelf.all(entry => entry.marks.all(mark => mark.sign != sign)) {
     return page + "It hasn't been on a tablet yet."
   }
 
-  if model.numbers(sign, :picture) is [number, ..] {
-    page.add("It was drawn as itself {occasion(model.shelf[number - 1])} (tablet {number}). ")
+  for number in 1..=model.shelf.size {
+    for role in [Role.picture, :whole_sound, :hint] {
+      page.add(use_told_at(model, sign, role, number))
+    }
+
+    page.add(wear_told_at(model, sign, number))
   }
 
-  (whole, hints) = (model.numbers(sign, :whole_sound), model.numbers(sign, :hint))
-  if not whole.is_empty() {
-    page.add("It lent its whole sound to {words_on(model, whole)}. ")
-  }
-
-  if not hints.is_empty() {
-    page.add("It stood silent, as a hint of {sign.word.kind.name}, in {words_on(model, hints)}. ")
-  }
-
-  numbers = model.numbers(sign, :first_sound)
-  if numbers.size > 0 {
-    page.add("It first said just \"{sound(sign)}\" in {mention(model, numbers[0])}. ")
-  }
-
-  if numbers.size > 1 {
-    page.add("Nisaba adopted that after {mention(model, numbers[1])}. ")
-  }
-
-  if numbers.size < 3 { return page }
-  page.add("It became a letter in {mention(model, numbers[2])}. ")
-  if numbers.size == 4 { page.add("It has since been in 1 more word. ") }
-  if numbers.size > 4 {
-    page.add("It has since been in {numbers.size - 3} more words. ")
-  }
-
+  if not model.letters.has(sign) { return page }
   for rival in Sign.all.filter(other => other != sign and sound(other) == sound(sign)) {
     if model.letters.has(rival) {
       page.add("It shares its sound with the {rival.name}, {shapes.letter(rival)}.")
