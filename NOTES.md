@@ -7,8 +7,6 @@
   the player attaches to a sign on a tablet. A lesson holds for that place on that tablet alone.
 - **Should a game be saved?** The spec doesn't ask for it, so the program touches no file, and a game
   lasts one sitting. `quit` and the end of the input don't ask before they end it.
-- **Should a biography go strictly by date?** It tells a sign's uses as a picture, a whole sound and a
-  hint first, and then its wearing down, even if a lesson brought one of those uses back afterward.
 
 ## Rules that must always hold
 1. The apprentice reads a sign only with a value that I gave her, or that she picked up from tablets
@@ -19,7 +17,9 @@
 4. An old tablet always reads as it did on its own day, however the script has changed since.
 5. I can't get stuck: whatever I've taught her, I can still serve every customer.
 6. When the last customer leaves, I have a letter for every sound, and each letter's biography tells
-   what really happened on my tablets.
+   what really happened on my tablets: every use that a sign had, and none that it didn't.
+7. A biography's sentences come in the order of their dates, and none tells of a use from after the
+   sign became a letter as if it came before.
 
 ## Other rules that a player would notice
 - Every game has the same language and customers, in the same order. Only the player's choices differ.
@@ -40,7 +40,13 @@
 - The script is named for its two oldest letters. Leaving early, by `quit` or the end of the input,
   shows the letters so far.
 - Letters that wear down on the same tablet rank in the order that `signs` lists them.
-- A biography's "It has since been in N more words" counts only new words that used the first sound.
+- A biography's opening sentence is first, and any about a rival is last. Each other sentence is dated
+  by the earliest tablet that it tells of. On the same date, the order is picture, whole sound, hint
+  and first sound.
+- A use is told once for each word, by the first tablet that had it in that word. If that came after
+  the tablet that made the sign a letter, the word goes in a separate sentence, which begins "Later it".
+- "It has since been in N more words" comes straight after "It became a letter", and counts only new
+  words that used the first sound.
 - Under a request, a row (Pictures, Noticed, Adopted, Letters) is left out when it's empty.
 - `spell` uses the village's nearest sounds, and records nothing. It drops what has none, such as "h",
   digits and other alphabets, and says so only if nothing is left.

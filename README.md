@@ -67,6 +67,9 @@ Finishing:
 - Each tablet stays on record for the customer that it served, or for none if it was practice. The
   tablets that a biography is told from are those on which a use first worked, was adopted and made
   a letter. The alphabet has just the letters, oldest first.
+- For each use of a sign, the first tablet of every word is counted as later exactly when the sign was
+  already a letter before that tablet. A biography's sentences are sorted by their dates. That each
+  is given the right date and words, and that none is left out, is only tested.
 
 The proofs stop at the game's values: none is about how a typed line is parsed, that it reaches the
 right rule, or the text that's printed. They take the tables of words, signs and customers as given,

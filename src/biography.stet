@@ -101,40 +101,83 @@ fn mention(game: Game, at: Int) -> Text {
   "{glossed(game.past()[at].reading.word)}, {occasion(game, at)} (tablet {at + 1})"
 }
 
-// A sentence about a use other than the first sound, if the sign ever had it.
-fn earlier_work(game: Game, value: Value) -> Text? {
-  places = debuts(game.past(), value)
-  first = try places.first()
-  words = listing(places.map(at => glossed(game.past()[at].reading.word)))
-  match value.role {
-    :picture => "It was drawn as itself {occasion(game, first)} (tablet {first + 1})."
-    :whole_sound => "It lent its whole sound to {words}."
-    :hint => "It stood silent, as a hint of {value.sign.word.kind.name}, in {words}."
-    :first_sound => none
+// A value's debuts up to the tablet that made its sign a letter, and then those that came after.
+fn debuts_by_era(past: [Tablet], value: Value) -> (List<Int>, List<Int>) {
+  claim every at: Int {
+    result.0.has(at) == (is_debut(past, value, at) and not has_shrunk(past[..at], value.sign))
   }
+
+  claim every at: Int {
+    result.1.has(at) == (is_debut(past, value, at) and has_shrunk(past[..at], value.sign))
+  }
+
+  claim result.0.is_sorted() and result.1.is_sorted()
+
+  places = debuts(past, value)
+  born = birthday(past, value.sign) else past.size
+  (places.filter(at => at <= born), places.filter(at => at > born))
 }
 
-fn shrinking(game: Game, sign: Sign) -> List<Text> {
-  var sentences = List<Text>()
+// A part of a biography. Its date is the place on the shelf of the earliest tablet that it tells
+// of.
+data Passage { date: Int, text: Text }
+
+// Tells of the tablets at these places, if there are any, for a use other than the first sound.
+fn other_work(game: Game, value: Value, places: [Int], subject: Str) -> Passage? {
+  first = try places.first()
+  words = listing(places.map(at => glossed(game.past()[at].reading.word)))
+  deed = match value.role {
+    :picture => "was drawn as itself {occasion(game, first)} (tablet {first + 1})"
+    :whole_sound => "lent its whole sound to {words}"
+    :hint => "stood silent, as a hint of {value.sign.word.kind.name}, in {words}"
+    :first_sound => return none
+  }
+
+  Passage { date: first, text: "{subject} {deed}." }
+}
+
+fn shrinking(game: Game, sign: Sign) -> List<Passage> {
+  var passages = List<Passage>()
   places = debuts(game.past(), Value { sign, role: :first_sound })
   for index, at in places.first_items(words_to_shrink) {
-    sentences.push(
-      if index + 1 == words_to_shrink {
-        "It became a letter in {mention(game, at)}."
-      } else if index + 1 == words_to_adopt {
-        "Nisaba adopted that after {mention(game, at)}."
-      } else {
-        "It first said just \"{sign.first_sound()}\" in {mention(game, at)}."
-      }
-    )
+    text = if index + 1 == words_to_shrink {
+      "It became a letter in {mention(game, at)}."
+    } else if index + 1 == words_to_adopt {
+      "Nisaba adopted that after {mention(game, at)}."
+    } else {
+      "It first said just \"{sign.first_sound()}\" in {mention(game, at)}."
+    }
+
+    passages.push(Passage { date: at, text })
   }
 
+  // This joins "It became a letter", so that nothing can be sorted between them.
   if places.size > words_to_shrink {
     later = (places.size - words_to_shrink).with_noun("more word", "more words")
-    sentences.push("It has since been in {later}.")
+    passages[words_to_shrink - 1].text.add(" It has since been in {later}.")
   }
 
-  sentences
+  passages
+}
+
+// All that the sign has done, by date. The sort is stable, so on one tablet its other uses come
+// first, in the order of the roles, and then its wearing down.
+fn history(game: Game, sign: Sign) -> List<Passage> {
+  claim every i in 0..result.size {
+    every j in 0..i { result[j].date <= result[i].date }
+  }
+
+  var passages = List<Passage>()
+  for role in Role.all {
+    value = Value { sign, role }
+    (earlier, later) = debuts_by_era(game.past(), value)
+    if other_work(game, value, earlier, "It") is some(passage) { passages.push(passage) }
+    if other_work(game, value, later, "Later it") is some(passage) { passages.push(passage) }
+  }
+
+  passages.append(shrinking(game, sign))
+  passages.sort_by_int(passage => passage.date)
+  passages
 }
 
 // The other picture that could have become the letter for the same sound.
@@ -151,11 +194,9 @@ fn rivalry(past: [Tablet], sign: Sign) -> Text? {
 
 pub fn story(game: Game, sign: Sign) -> Text {
   past = game.past()
-  history =
-    Role.all.filter_map(role => earlier_work(game, Value { sign, role })) + shrinking(game, sign)
-  var sentences: List<Text> =
-    ["The {sign.name} began as a picture, \"{sign.word.sounds}\"."] + history
-  if history.is_empty() { sentences.push("It hasn't been on a tablet yet.") }
+  life = history(game, sign).map(passage => passage.text)
+  var sentences: List<Text> = ["The {sign.name} began as a picture, \"{sign.word.sounds}\"."] + life
+  if life.is_empty() { sentences.push("It hasn't been on a tablet yet.") }
   if not is_letter(past, sign) {
     figure = Figure { shape: shapes.shape_after(past, sign), caption: sign.name }
     return drawing.strip([figure]) + paragraph(sentences.join(" "))
