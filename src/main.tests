@@ -10,6 +10,14 @@ test "it answers each line until quit" with scenarios {
   })
 }
 
+test "a piped lesson is echoed with its spaces" with scenarios {
+  with_program(() => {
+    run = run_command("", input: "write ox\nwrite fish = ka star=  ni\n")
+    expect run.stdout.contains("\n> write fish = ka star=  ni\n")
+    expect run.stdout.contains("Customer 3 of 21")
+  })
+}
+
 test "it takes no arguments" with scenarios {
   with_program(() => {
     expect run_command("--help").stdout.contains("usage")

@@ -34,6 +34,26 @@ test "a slip is explained" {
   expect answer(1, "fish=k ox=a star=ni").contains("fish=k, ox=a and star=ni are all new to me")
 }
 
+test "spaces around a lesson's = make no difference" {
+  var game = game_after(1)
+  expect respond(edit game, "write fish = ka star = ni").text.contains("Customer 3 of 21")
+  expect respond(edit game, "woman =ma star=  ni").text.contains("Customer 4 of 21")
+  expect respond(edit game, "practice seed jar = t ox = a").text.contains("shelf as tablet 4.")
+  expect respond(edit game, "read 2").text
+    .starts_with("Tablet 2, written for the ferrywoman: fish=ka star=ni\n")
+  expect respond(edit game, "story fish = ka").text
+    .ends_with("It lent its whole sound to the name Kani.\n")
+  expect answer(0, "write ox = ka")
+    == `The ox is "alu", so it can't be "ka". Try ox=picture, ox=alu, ox=a or ox=hint.`
+}
+
+test "a lesson that lacks its sign or its value is told so, and changes nothing" {
+  var game = Game.new()
+  line = each("write =ka", "write fish=", "ox =", "practice seed = t", "story = ka")
+  expect respond(edit game, line).text == "A lesson needs a sign and a value, as in fish=ka.\n"
+  expect game == Game.new()
+}
+
 test "a letter with an old value is refused for that, and isn't denied to be a letter" {
   expect answer(20, "snake eye barley=si ox house ox")
     == "This one has to be in letters alone, and barley=si is an old value. The barley is a letter "
