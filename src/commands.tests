@@ -29,3 +29,60 @@ test "a word to practice goes by its meaning or its sounds" {
   expect parse("practice zzz fish") fails :unknown_word("zzz")
   expect parse("practice seed") fails :usage(_)
 }
+
+table Gap | spaces: Str {
+  closed  | ""
+  narrow  | " "
+  wide    | "   "
+  tab     | "\t"
+}
+
+// The line with these gaps before and after each of its `=` signs in turn, as far as they go.
+fn spaced(line: Str, gaps: [(Gap, Gap)]) -> Text {
+  var text = ""
+  for at, piece in line.split('=').list() {
+    if at > 0 {
+      (before, after) = gaps.get(at - 1) else (:closed, :closed)
+      text.add("{before.spaces}={after.spaces}")
+    }
+
+    text.add(piece)
+  }
+
+  text
+}
+
+test "lessons mean the same however they're spaced" (
+  first: Mark,
+  rest: List<Mark>,
+  word: Word,
+  gaps: List<(Gap, Gap)>,
+) {
+  marks = [first] + rest
+  typed = spaced(as_typed(marks), gaps)
+  expect parse(typed) == Command.write(marks)
+  expect parse("write {typed}") == Command.write(marks)
+  expect parse("practice {word.name} {typed}") == Command.practice(word, marks)
+  expect parse("story {spaced(as_typed([first]), gaps)}") == Command.story(first.sign)
+}
+
+fn outcome(line: Str) -> Text {
+  ("{parse(line)}") catch mistake { "{mistake}" }
+}
+
+// What a muddled line is made of: signs, values, a word to practice, nonsense, or a blank.
+type Scrap = fish | star | ka | k | ni | seed | cat | blank
+
+test "a slip is the same slip however it's spaced" (
+  scraps: List<(Scrap, Bool)>,
+  gaps: List<(Gap, Gap)>,
+) {
+  var line: Text = each("write", "practice", "practice seed", "story", "fish")
+  for (scrap, follows_equals) in scraps {
+    if follows_equals { line.add("=") } else if not line.ends_with("=") { line.add(" ") }
+    if scrap != :blank { line.add(scrap.name) }
+    line = line.trim()
+  }
+
+  expect outcome(spaced(line, gaps)) == outcome(line)
+}
