@@ -7,6 +7,9 @@
   the player attaches to a sign on a tablet. A lesson holds for that place on that tablet alone.
 - **Should a game be saved?** The spec doesn't ask for it, so the program touches no file, and a game
   lasts one sitting. `quit` and the end of the input don't ask before they end it.
+- **Is `practice jar = t` missing its word, or its lesson's sign?** The jar is both a word and a sign.
+  By rule 8 it's answered as `practice jar=t` is, where the word is missing. `practice seed = t` and
+  `practice seed=t` both lack a sign.
 
 ## Rules that must always hold
 1. The apprentice reads a sign only with a value that I gave her, or that she picked up from tablets
@@ -20,6 +23,7 @@
    what really happened on my tablets: every use that a sign had, and none that it didn't.
 7. A biography's sentences come in the order of their dates, and none tells of a use from after the
    sign became a letter as if it came before.
+8. A lesson typed with spaces does exactly what it does without them.
 
 ## Other rules that a player would notice
 - Every game has the same language and customers, in the same order. Only the player's choices differ.
@@ -52,6 +56,11 @@
   digits and other alphabets, and says so only if nothing is left.
 - `practice tuni` and `practice lisan` mean the names. The words that sound like them go by their
   meanings, `tomorrow` and `song`.
-- A lesson has no spaces around its `=`.
+- Spaces around a lesson's `=` make no difference, and the game prints lessons without them. So
+  `fish= star` tries to give the fish the value "star", and `fish=ka =ni` the value "ka=ni".
+- A lesson that lacks its sign or its value, as in `write =ka`, `fish=` or `fish= star=ni`, changes
+  nothing, and is answered "A lesson needs a sign and a value, as in fish=ka." A line with several
+  slips is answered for the first.
+- A line that starts with `=` isn't understood, and `spell` takes no lessons.
 - `story` takes a sign with or without a lesson, as in `story fish=ka`.
 - Commands that are piped in are echoed, so that the output reads as a transcript.

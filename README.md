@@ -14,8 +14,8 @@ commands, or `ask` if you're stuck. A game isn't saved. To see a whole one, with
 
 ## Playing
 A customer wants a word. You write a row of signs, and your apprentice Nisaba reads it aloud without
-knowing what was asked for. After `=` comes a lesson, which tells her how to read that sign. These
-serve the first six customers:
+knowing what was asked for. After `=`, which may have spaces around it, comes a lesson that tells her
+how to read that sign. These serve the first six customers:
 
     write ox                      a picture: "alu", an ox
     write fish=ka star=ni         whole sounds: the name Kani
@@ -84,6 +84,7 @@ are proved not to panic. The rest is proved only for calls that return.
   word and of her speech, which have examples of their own. The wording of a refusal has only
   examples.
 - The parsing of commands, and that her advice and a request's example work as they're printed.
+- That spaces around a lesson's `=` make no difference, on generated lines, both right and wrong.
 - That what you're told to try after a misreading would help.
 - That the search for advice finds a move without the plain plan's help.
 - Which values she records when a tablet says one word in two ways.

@@ -22,6 +22,7 @@ pub type Mistake =
   | unknown_command(Text)
   | unknown_sign(Text)
   | unknown_value(Sign, Text)
+  | incomplete_lesson
   | unknown_word(Text)
   | which_word(List<Word>)
   | usage(Text)  // This holds an example of the command.
@@ -39,8 +40,17 @@ fn parse_word(typed: Str) -> Word {
   }
 }
 
+fn names_sign(typed: Str) -> Bool { Sign.from_name(typed.cut('=').0) is not none }
+
+// A lesson lacks its sign or its value. In "fish=star=ni", the next lesson is where the value goes.
+fn is_incomplete(typed: Str) -> Bool {
+  (_, some(told)) = typed.cut('=') else return false
+  typed.split('=').any(side => side.is_empty()) or (told.has('=') and names_sign(told))
+}
+
 // Reads "fish", or a sign with a lesson, such as "fish=ka".
 fn parse_mark(typed: Str) -> Mark {
+  if is_incomplete(typed) { fail Mistake.incomplete_lesson }
   (name, given) = typed.cut('=')
   sign = parse_sign(name)
   told = given else return Mark { sign }
@@ -61,15 +71,35 @@ pub fn as_typed(marks: [Mark]) -> Text {
     .join(" ")
 }
 
+// Reads the commands that can have a lesson in them, and returns none for any other line. The
+// spaces around each `=` are dropped first, so that they can't make a difference.
+fn parse_with_lessons(line: Str) -> Command? {
+  closed_up = line.split('=').map(side => side.trim()).join("=")
+  typed = closed_up.words().list()
+  match typed {
+    // With no sign before it, an `=` has joined on to the command, or to the word to practice.
+    [first, ..] if first.cut('=') is ("write" | "practice" | "story", some(_)) => {
+      fail Mistake.incomplete_lesson
+    }
+    ["practice", word, ..] if is_incomplete(word) or (word.has('=') and not names_sign(word)) => {
+      fail Mistake.incomplete_lesson
+    }
+    ["write"] => fail Mistake.usage("write fish=ka star=ni")
+    ["write", ..] => :write(parse_marks(typed[1..]))
+    ["practice", word, _, ..] => :practice(parse_word(word), parse_marks(typed[2..]))
+    ["practice", ..] => fail Mistake.usage("practice seed jar=t ox=a")
+    ["story", mark] => :story(parse_mark(mark).sign)
+    ["story", ..] => fail Mistake.usage("story fish")
+    [first, ..] if names_sign(first) => :write(parse_marks(typed))
+    else => none
+  }
+}
+
 pub fn parse(line: Str) -> Command {
   lowered = line.lower_ascii()
   typed = lowered.words().list()
   match typed {
     [] | ["look"] => :look
-    ["write"] => fail Mistake.usage("write fish=ka star=ni")
-    ["write", ..] => :write(parse_marks(typed[1..]))
-    ["practice", word, _, ..] => :practice(parse_word(word), parse_marks(typed[2..]))
-    ["practice", ..] => fail Mistake.usage("practice seed jar=t ox=a")
     ["ask"] | ["hint"] => :ask
     ["signs"] => :signs
     ["words"] => :words
@@ -77,13 +107,10 @@ pub fn parse(line: Str) -> Command {
     ["read", digits] if digits.to_int() is some(number) => :reread(number)
     ["read", ..] => fail Mistake.usage("read 2")
     ["script"] => :script
-    ["story", mark] => :story(parse_mark(mark).sign)
-    ["story", ..] => fail Mistake.usage("story fish")
     ["spell"] => fail Mistake.usage("spell Ada")
     ["spell", ..] => :spell(typed[1..].join(" "))
     ["help", ..] | ["?"] => :help
     ["quit"] | ["exit"] => :quit
-    [first, ..] if Sign.from_name(first.cut('=').0) is not none => :write(parse_marks(typed))
-    else => fail Mistake.unknown_command(typed.join(" "))
+    else => parse_with_lessons(lowered) else fail Mistake.unknown_command(typed.join(" "))
   }
 }

@@ -6,7 +6,7 @@ expect as_typed(parse_marks(["fish=k", "star"])) == "fish=k star"
 expect parse("") == Command.look
 expect parse("write") fails :usage(_)
 expect parse("write cat") fails :unknown_sign("cat")
-expect parse("write =") fails :unknown_sign("")
+expect parse("write =") fails :incomplete_lesson
 expect parse("read 12") == Command.reread(12)
 expect parse("read 99999999999999999999") fails :usage(_)
 expect parse("story owl") == Command.story(:owl)
@@ -14,8 +14,28 @@ expect parse("spell Ada  Mae") == Command.spell("ada mae")
 expect parse("dance") fails :unknown_command("dance")
 
 test "a lesson can only give a sign one of its own values" {
-  told = each("a", "ni", "kaa", "", "ka=k")
+  told = each("a", "ni", "kaa", "ka=k")
   expect parse("write fish={told}") fails :unknown_value(:fish, _)
+}
+
+test "a lesson needs its sign and its value, wherever it's typed" {
+  command = each("write", "practice", "practice seed", "story")
+  lesson = each("=", "=ka", "= ka", "fish=", "fish =", "cat=", "fish==ka", "fish= star=ni")
+  expect parse("{command} {lesson}") fails :incomplete_lesson
+}
+
+test "a whole lesson in place of the word to practice isn't said to lack its sign" {
+  lesson = each("jar=t", "jar = t")
+  expect parse("practice {lesson}") fails :usage(_)
+  expect parse("practice {lesson} ox=a") fails :unknown_word("jar=t")
+}
+
+test "an = is left alone where no lesson can be typed" {
+  line = each("=", "=ka", "= ka", "= fish", "dance = ka", "spell=ada")
+  expect parse(line) fails :unknown_command(_)
+  expect parse("= ka") fails :unknown_command("= ka")
+  expect parse("spell a = b") == Command.spell("a = b")
+  expect parse("spell = ada") == Command.spell("= ada")
 }
 
 test "every lesson reads back" {

@@ -111,6 +111,7 @@ fn explain_mistake(mistake: Mistake) -> Text {
       lessons = Role.all.map(role => Value { sign, role }.lesson())
       "The {sign.name} is \"{sign.word.sounds}\", so it can't be \"{told}\". Try {listing(lessons, "or")}."
     }
+    :incomplete_lesson => "A lesson needs a sign and a value, as in fish=ka."
     :unknown_word(typed) => "The village has no word \"{typed}\". Type words to see them all."
     :which_word(alike) => "Say which you mean: {listing(alike.map(word => word.name), "or")}."
     :usage(example) => "Type it like this: {example}"
