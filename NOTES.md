@@ -1,12 +1,6 @@
 # Notes
 
 ## Open questions about the spec
-- **How often is "repeated"?** A use is adopted once it has worked in two different words, and a sign
-  shrinks once its first sound has worked in three. Writing one word again counts for nothing.
-- **What is a value that the apprentice "has been given"?** Each sign's picture, and any lesson that
-  the player attaches to a sign on a tablet. A lesson holds for that place on that tablet alone.
-- **Should a game be saved?** The spec doesn't ask for it, so the program touches no file, and a game
-  lasts one sitting. `quit` and the end of the input don't ask before they end it.
 - **Is `practice jar = t` missing its word, or its lesson's sign?** The jar is both a word and a sign.
   By rule 8 it's answered as `practice jar=t` is, where the word is missing. `practice seed = t` and
   `practice seed=t` both lack a sign.
@@ -27,6 +21,10 @@
 
 ## Other rules that a player would notice
 - Every game has the same language and customers, in the same order. Only the player's choices differ.
+- A use is adopted once it has worked in two different words, and a sign shrinks once its first sound
+  has worked in three. Writing one word again counts for nothing.
+- The values that the apprentice "has been given" are each sign's picture, and any lesson that the
+  player attaches to a sign on a tablet. A lesson holds for that place on that tablet alone.
 - A lesson can give a sign only one of its own four values: its picture, its whole sound, its first
   sound, or a hint of its kind.
 - A lesson for something that she already knows doesn't count toward the two, and nor does a repeat
@@ -63,4 +61,6 @@
   slips is answered for the first.
 - A line that starts with `=` isn't understood, and `spell` takes no lessons.
 - `story` takes a sign with or without a lesson, as in `story fish=ka`.
-- Commands that are piped in are echoed, so that the output reads as a transcript.
+- Commands that are piped in are echoed as they were typed, so that the output reads as a transcript.
+- The program touches no file, and a game lasts one sitting. `quit` and the end of the input don't ask
+  before they end it.
