@@ -14,10 +14,13 @@ grep -q 'Your script is called the SIALU' out
 {
   head -n 19 "$walkthrough"
   echo "practice seed $(yes 'star woman' | head -n 50000 | tr '\n' ' ')"
+  echo "practice seed $(yes 'star = n woman =m' | head -n 50000 | tr '\n' ' ')"
+  echo "write $(yes '=' | head -n 50000 | tr '\n' ' ')"
   echo "spell $(yes 'abc' | head -n 50000 | tr -d '\n')"
   tail -n 2 "$walkthrough"
 } | "$PROGRAM" > out
 test "$(grep -c 'It goes on the shelf' out)" = 21
+test "$(grep -c 'A lesson needs a sign and a value' out)" = 1
 
 # So does a long sitting.
 { cat "$walkthrough"; yes 'practice seed arrow ox' | head -n 5000; } | "$PROGRAM" > out
