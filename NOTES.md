@@ -1,9 +1,9 @@
 # Notes
 
 ## Open questions about the spec
-- **Is `practice jar = t` missing its word, or its lesson's sign?** The jar is both a word and a sign.
-  By rule 8 it's answered as `practice jar=t` is, where the word is missing. `practice seed = t` and
-  `practice seed=t` both lack a sign.
+- **Should `quit` look at the file again?** A tablet counts as saved once this sitting has read it from
+  the file or written it there. So if something else removes the file after my last tablet, `quit`
+  still says that my shelf is kept in it. `save` would have noticed.
 
 ## Rules that must always hold
 1. The apprentice reads a sign only with a value that I gave her, or that she picked up from tablets
@@ -18,6 +18,10 @@
 7. A biography's sentences come in the order of their dates, and none tells of a use from after the
    sign became a letter as if it came before.
 8. A lesson typed with spaces does exactly what it does without them.
+9. Saving aside, a game that I come back to answers every line as if I had never left.
+10. However the program is stopped, my file still opens, with every tablet that was saved.
+11. Saving never destroys another file, or another sitting's tablets.
+12. Opening a file never changes it, and with no file named, none is touched until I `save`.
 
 ## Other rules that a player would notice
 - Every game has the same language and customers, in the same order. Only the player's choices differ.
@@ -59,8 +63,31 @@
 - A lesson that lacks its sign or its value, as in `write =ka`, `fish=` or `fish= star=ni`, changes
   nothing, and is answered "A lesson needs a sign and a value, as in fish=ka." A line with several
   slips is answered for the first.
+- `practice jar = t` is answered as `practice jar=t` is, where it's the word that's missing.
 - A line that starts with `=` isn't understood, and `spell` takes no lessons.
 - `story` takes a sign with or without a lesson, as in `story fish=ka`.
 - Commands that are piped in are echoed as they were typed, so that the output reads as a transcript.
-- The program touches no file, and a game lasts one sitting. `quit` and the end of the input don't ask
-  before they end it.
+- A game's file that's missing is created. One with no tablets opens as a new game does, and any other
+  with "Welcome back", the number of tablets, and what `look` would show.
+- The file's first line is exactly `The First Scribe shelf`, so an empty file isn't a shelf. Each
+  tablet then has a line, oldest first, as `ask` would print it, with just the lessons that I gave.
+- On opening, a tablet may be typed in any way that the game accepts. Windows line ends and a byte
+  order mark are fine. Blank lines after the first are skipped, but count in line numbers. The next
+  save writes the whole file in the game's own form.
+- Each tablet must earn its place again, in order. At the first line that doesn't, the game doesn't
+  start: standard error has the file's name, `line N` and a reason, standard output is empty, and the
+  exit code is 1. A file that can't be read or created fails likewise, with no line.
+- In `save NAME`, NAME is the rest of the line, without the spaces around it. It may be a path, but no
+  folder is made, and `~` means nothing special. It becomes the game's file, and any earlier one stays
+  as it stands.
+- `save` alone, or with the name that the game's file was given, saves there. Any other name that
+  exists is refused, even a folder, a broken link, or another spelling of the game's own file.
+- Once the game has a file, each tablet is saved before I'm told that it goes on the shelf.
+- If saving fails, or the file's bytes aren't those that this sitting last read or wrote, the file is
+  left alone, the answer ends by saying so, and play goes on. A file that was removed isn't made
+  again. The next tablet tries again, with all that's unsaved. After a failed `save`, the game keeps
+  whichever file it had.
+- With a tablet unsaved, `quit` warns me, and leaves only if the very next line is `quit` or `exit`
+  too. The end of the input never asks. Neither tries to save.
+- On leaving with a file and no unsaved tablet, I'm told where my shelf is kept.
+- A sentence with a file's name in it is never wrapped, and shows a control character as U+FFFD.
