@@ -1,5 +1,6 @@
 // Turns a typed line into a command.
 import ./conventions { Mark }
+import ./game { Move }
 import ./language { Word, words_that_sound_like }
 import ./signs { Role, Sign, Value }
 
@@ -69,6 +70,14 @@ pub fn as_typed(marks: [Mark]) -> Text {
       none => "{mark.sign.name}"
     })
     .join(" ")
+}
+
+// The line that the player would type to make this move.
+pub fn as_line(move: Move) -> Text {
+  match move {
+    :write(marks) => "write {as_typed(marks)}"
+    :practice(word, marks) => "practice {word.name} {as_typed(marks)}"
+  }
 }
 
 // Reads the commands that can have a lesson in them, and returns none for any other line. The

@@ -52,6 +52,18 @@ pub fn Game.customer_of(self, at: Int) -> Customer? {
   customers[try @receipts.find(at)]
 }
 
+// The move that put each tablet on the shelf, oldest first.
+pub fn Game.moves(self) -> List<Move> { List.filled_by(@past().size, at => @move_of(at)) }
+
+fn Game.move_of(self, at: Int) -> Move {
+  tablet = @past()[at]
+  if @customer_of(at) is none {
+    :practice(tablet.reading.word, tablet.marks)
+  } else {
+    :write(tablet.marks)
+  }
+}
+
 pub fn Game.signs(self) -> List<Sign> { signs_after(@served()) }
 
 spec fn is_new_lesson(past: [Tablet], mark: Mark) -> Bool {

@@ -9,6 +9,7 @@ import ./language { Word }
 import ./model { Model, Verdict }
 import ./model_pages
 import ./session
+import ./shelf_text
 import ./signs { Role, Sign }
 
 fn on_one_line(text: Str) -> Text { text.words().list().join(" ") }
@@ -140,6 +141,27 @@ test "a random game goes as the model says, and its pages tell what happened" {
   }
 
   expect_same_pages(edit game, model)
+}
+
+test "a random game's text has the lines that were shelved, and gives the same game back" {
+  set_time_limit(120s)
+  var game = Game.new(), model = Model {}, rng = random.new(each(0..6))
+  var text = "The First Scribe shelf\n", turns_after_ending = 0
+  practice_in_ten = each(1, 8)
+  while turns_after_ending < 40 {
+    shelved = model.shelf.size
+    line = random_line(edit rng, edit game, model, practice_in_ten)
+    expect_same_turn(edit game, edit model, line)
+    if model.shelf.size > shelved {
+      text.add("{line.trim()}\n")
+      expect shelf_text.encode(game) == text
+      expect shelf_text.decode(text) == game
+    } else {
+      expect shelf_text.decode(text + line) fails shelf_text.BadLine { .. }
+    }
+
+    if model.served == customers.size { turns_after_ending += 1 }
+  }
 }
 
 test "the example under a request serves the customer, whatever was practiced first" {

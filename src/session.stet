@@ -4,7 +4,7 @@ import ./advice
 import ./apprentice { read_aloud }
 import ./archive
 import ./biography
-import ./commands { Command, Mistake, as_typed }
+import ./commands { Command, Mistake, as_line }
 import ./conventions { Mark }
 import ./customers { first_signs }
 import ./game { Game, Refusal }
@@ -64,13 +64,14 @@ fn ask(game: Game) -> Text {
   claim never panics except ["deep recursion"]
 
   move = advice.advise(game) else fail Refusal.no_customer
-  match move {
-    :write(marks) => "Nisaba thinks. \"I could read this one.\"\n  write {as_typed(marks)}\n"
-    :practice(word, marks) => {
-      "Nisaba frowns. \"I'm not ready for this one. Could we practice {word.meaning()} first?\"\n"
-        + "  practice {word.name} {as_typed(marks)}\n"
+  remark = match move {
+    :write(_) => "Nisaba thinks. \"I could read this one.\""
+    :practice(word, _) => {
+      "Nisaba frowns. \"I'm not ready for this one. Could we practice {word.meaning()} first?\""
     }
   }
+
+  "{remark}\n  {as_line(move)}\n"
 }
 
 // A player who leaves before the ending still gets to see their letters.
