@@ -2,18 +2,23 @@
 import cli
 import io
 import printf
+import system
 import ./game { Game }
 import ./session
+import ./shelf_file
+import ./shelf_text { BadLine }
 
 // Invent writing for a village. Type help in the game for its commands.
-data Options {}
+data Options {
+  file: cli.File?,  // the file that keeps your shelf, which is created if it's missing
+}
 
-Options is cli.Cli
+Options is cli.Cli { file as "FILE" }
 
-fn play() {
+fn play(take game: Game) {
   // A terminal shows what was typed. Piped commands are echoed, so that the output reads the same.
   is_echoed = not Terminal.is_terminal(:input)
-  var game = Game.new(), input = io.stdin()
+  var input = io.stdin()
   io.write_stdout("{session.greeting(game)}\n")
   while input.read_line() is some(bytes) {
     line = bytes.utf8_lossy()
@@ -26,8 +31,22 @@ fn play() {
   io.write_stdout(session.leave(game))
 }
 
+fn report_unopened(file: cli.File, reason: Str) -> u8 {
+  io.report(1, "scribe: {system.unquoted_line("{file.text()}: {reason}")}")
+}
+
 fn main() -> u8 {
-  _ = cli.read<Options>("scribe") catch e { return cli.report(e) }
-  play() catch e { return io.report(1, "scribe: {e}") }
+  options = cli.read<Options>("scribe") catch e { return cli.report(e) }
+  game = match options.file {
+    none => Game.new()
+    some(file) => shelf_file.open(file.path()) catch e {
+      return report_unopened(file, match e {
+        BadLine(bad) => "line {bad.number}: {bad.flaw.reason()}"
+        io.Error(error) => "{error.reason}"
+      })
+    }
+  }
+
+  play(game) catch e { return io.report(1, "scribe: {e}") }
   0
 }

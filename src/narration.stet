@@ -10,8 +10,14 @@ import ./prose { listing, paragraph }
 import ./shapes
 import ./signs { Role, Sign, Value }
 
+const banner = "THE FIRST SCRIBE\n\n"
+
+pub fn welcome_back(tablets: Int) -> Text {
+  "{banner}Welcome back. Your shelf holds {tablets.with_noun("tablet", "tablets")}.\n"
+}
+
 pub fn opening() -> Text {
-  "THE FIRST SCRIBE\n\n"
+  banner
     + paragraph(
       "Nobody has ever written anything. You have wet clay, a cut reed, five pictures, and an "
         + "apprentice named Nisaba, who will read aloud whatever you make. Type help at any time."

@@ -18,6 +18,10 @@ import ./spelling
 pub data Reply { text: Text, is_last: Bool = false }
 
 pub fn greeting(game: Game) -> Text {
+  if not game.past().is_empty() {
+    return "{narration.welcome_back(game.past().size)}\n{look(game)}"
+  }
+
   "{narration.opening()}{narration.pictures(first_signs)}\n{look(game)}"
 }
 
