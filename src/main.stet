@@ -3,10 +3,9 @@ import cli
 import io
 import printf
 import system
-import ./game { Game }
 import ./session
-import ./shelf_file
 import ./shelf_text { BadLine }
+import ./sitting { Sitting }
 
 // Invent writing for a village. Type help in the game for its commands.
 data Options {
@@ -15,20 +14,20 @@ data Options {
 
 Options is cli.Cli { file as "FILE" }
 
-fn play(take game: Game) {
+fn play(take sitting: Sitting) {
   // A terminal shows what was typed. Piped commands are echoed, so that the output reads the same.
   is_echoed = not Terminal.is_terminal(:input)
   var input = io.stdin()
-  io.write_stdout("{session.greeting(game)}\n")
+  io.write_stdout("{session.greeting(sitting.game)}\n")
   while input.read_line() is some(bytes) {
     line = bytes.utf8_lossy()
     if is_echoed { io.write_stdout("> {printf.replace_control_chars(line)}\n") }
-    reply = session.respond(edit game, line)
+    reply = sitting.respond(line)
     io.write_stdout("\n{reply.text}\n")
     if reply.is_last { return }
   }
 
-  io.write_stdout(session.leave(game))
+  io.write_stdout(session.leave(sitting.game))
 }
 
 fn report_unopened(file: cli.File, reason: Str) -> u8 {
@@ -37,9 +36,9 @@ fn report_unopened(file: cli.File, reason: Str) -> u8 {
 
 fn main() -> u8 {
   options = cli.read<Options>("scribe") catch e { return cli.report(e) }
-  game = match options.file {
-    none => Game.new()
-    some(file) => shelf_file.open(file.path()) catch e {
+  sitting = match options.file {
+    none => Sitting.new()
+    some(file) => Sitting.open(file.text(), file.path()) catch e {
       return report_unopened(file, match e {
         BadLine(bad) => "line {bad.number}: {bad.flaw.reason()}"
         io.Error(error) => "{error.reason}"
@@ -47,6 +46,6 @@ fn main() -> u8 {
     }
   }
 
-  play(game) catch e { return io.report(1, "scribe: {e}") }
+  play(sitting) catch e { return io.report(1, "scribe: {e}") }
   0
 }

@@ -149,3 +149,46 @@ test "the game doesn't start if its file can't be read or created" with scenario
     expect read_file("mine.txt") is none
   })
 }
+
+const eight_tablets = """
+  write ox
+  write fish=ka star=ni
+  practice seed jar=t ox=a
+  write woman=ma star=ni
+  write fish=ka jar=hint
+  write jar=tu star man=hint
+  write woman=ma barley=s
+  write barley=s star fish
+
+  """
+
+// These lines shelve the eight tablets. One is misread, and one teaches her nothing.
+const first_day = """
+  write ox
+  write fish
+  write fish=ka star=ni
+  practice seed jar=t ox=a
+  practice seed jar=t ox=a
+  woman=ma star=ni
+  fish=ka jar=hint
+  jar=tu star man=hint
+  woman=ma barley=s
+  barley=s star fish
+
+  """
+
+test "each tablet is saved with no extra words, and the game goes on as if I had never left"
+    with scenarios {
+  with_program(() => {
+    second_day = "tablets\nread 3\nask\nox=a barley fish\n"
+    unbroken = run_command("", input: first_day + second_day).stdout
+    (before, some(after)) = unbroken.cut_text("> tablets\n") else panic("it wasn't echoed")
+    expect run_command("mine.txt", input: first_day).stdout.starts_with(before)
+    expect read_file("mine.txt") == heading + eight_tablets
+
+    run = run_command("mine.txt", input: second_day)
+    expect run.stdout.starts_with("THE FIRST SCRIBE\n\nWelcome back. Your shelf holds 8 tablets.\n")
+    expect run.stdout.ends_with("> tablets\n{after}")
+    expect read_file("mine.txt") == "{heading}{eight_tablets}write ox=a barley fish\n"
+  })
+}

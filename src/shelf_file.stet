@@ -4,16 +4,39 @@ import io
 import ./game { Game }
 import ./shelf_text
 
+pub type ShelfFile {
+  pub readonly name: Text,  // This is as the player gave it.
+  path: Path,
+  seen: Snapshot,  // What this sitting last read from the file, or wrote to it.
+}
+
 // If a second window creates the file first, that one stays.
 fn create_if_missing(path: Path) {
   if io.stat(path) is not none { return }
-  Snapshot { bytes: none }.replace_if_unchanged(
+  (nothing, empty_shelf) = (Snapshot { bytes: none }, shelf_text.encode(Game.new()))
+  nothing.replace_if_unchanged(
     path,
-    shelf_text.encode(Game.new()),
+    empty_shelf,
+    mode: 0o666,
   ) catch io.Error { reason: :changed, .. } {}
 }
 
-pub fn open(path: Path) -> Game {
+pub fn open(name: Str, path: Path) -> (ShelfFile, Game) {
   create_if_missing(path)
-  shelf_text.decode(io.read(path).utf8_lossy())
+  bytes = io.read(path)
+  game = shelf_text.decode(bytes.utf8_lossy())
+  (ShelfFile { name, path, seen: Snapshot { bytes } }, game)
+}
+
+// Replaces the whole file in one step, unless something else has changed it.
+pub fn ShelfFile.save(edit self, game: Game) {
+  bytes = shelf_text.encode(game).into_bytes()
+  @seen.replace_if_unchanged(@path, bytes) catch e {
+    // The last sync can fail with the new bytes already in place. They're still our own, so they
+    // mustn't stop the next try.
+    if e.reason != :changed and io.read(@path) == bytes { @seen = Snapshot { bytes } }
+    fail e
+  }
+
+  @seen = Snapshot { bytes }
 }
