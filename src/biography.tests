@@ -1,6 +1,5 @@
 import ./archive
-import ./helpers { game_after, marks, walkthrough }
-import ./session
+import ./helpers { answer_to, game_after, marks, walkthrough }
 
 fn told(game: Game, sign: Sign) -> Text { story(game, sign).lines()[4..].join(" ") }
 
@@ -65,7 +64,7 @@ test "a letter that's said to have been drawn as itself was" {
 fn game_from(lines: [Text]) -> Game {
   var game = Game.new()
   for line in lines {
-    expect session.respond(edit game, line).text.contains("It goes on the shelf")
+    expect answer_to(edit game, line).contains("It goes on the shelf")
   }
 
   game
@@ -85,8 +84,8 @@ test "a hint that came after the letter is told after it" {
 test "a hint on the tablet that made the letter is told just before it" {
   var game = Game.new()
   while game.customer() is not none {
-    suggestion = session.respond(edit game, "ask").text.lines()[1]
-    expect session.respond(edit game, suggestion).text.contains("It goes on the shelf")
+    suggestion = answer_to(edit game, "ask").lines()[1]
+    expect answer_to(edit game, suggestion).contains("It goes on the shelf")
   }
 
   expect told(game, :eye)

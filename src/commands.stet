@@ -16,6 +16,7 @@ pub type Command =
   | script
   | story(Sign)
   | spell(Text)
+  | save(Text?)
   | help
   | quit
 
@@ -118,6 +119,8 @@ pub fn parse(line: Str) -> Command {
     ["script"] => :script
     ["spell"] => fail Mistake.usage("spell Ada")
     ["spell", ..] => :spell(typed[1..].join(" "))
+    ["save"] => :save(none)
+    ["save", ..] => :save(line.trim()["save".size..].trim())  // A file's name keeps its capitals.
     ["help", ..] | ["?"] => :help
     ["quit"] | ["exit"] => :quit
     else => parse_with_lessons(lowered) else fail Mistake.unknown_command(typed.join(" "))

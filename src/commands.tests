@@ -11,6 +11,9 @@ expect parse("read 12") == Command.reread(12)
 expect parse("read 99999999999999999999") fails :usage(_)
 expect parse("story owl") == Command.story(:owl)
 expect parse("spell Ada  Mae") == Command.spell("ada mae")
+expect parse(" Save ") == Command.save(none)
+expect parse(" SAVE \tMy  Shelf = Ñ ") == Command.save("My  Shelf = Ñ")
+expect parse("saves") fails :unknown_command("saves")
 expect parse("dance") fails :unknown_command("dance")
 
 test "a lesson can only give a sign one of its own values" {

@@ -3,6 +3,7 @@ import ./commands
 import ./conventions { Mark, Reading, Tablet }
 import ./game { Game }
 import ./language { Word }
+import ./session
 import ./signs { Role, Sign, Value }
 
 // Makes marks from text such as "fish=ka star".
@@ -56,4 +57,13 @@ pub fn game_after(served: Size) -> Game {
   }
 
   game
+}
+
+// The game's own answer to a line, with no file in play.
+pub fn answer_to(edit game: Game, line: Str) -> Text {
+  match session.respond(edit game, line) {
+    :say(text) => text
+    :quit => session.leave(game)
+    :save(_) => panic("saving takes a sitting")
+  }
 }

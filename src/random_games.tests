@@ -4,11 +4,10 @@ import ./commands { as_typed }
 import ./conventions { Mark }
 import ./customers { customers }
 import ./game { Game, Move }
-import ./helpers { random_spelling }
+import ./helpers { answer_to, random_spelling }
 import ./language { Word }
 import ./model { Model, Verdict }
 import ./model_pages
-import ./session
 import ./shelf_text
 import ./signs { Role, Sign }
 
@@ -19,8 +18,6 @@ fn content(page: Str) -> Text {
   rows = page.lines().filter(row => not row.starts_with("  .--") and not row.starts_with("  '--"))
   on_one_line(rows.join(" "))
 }
-
-fn answer(edit game: Game, line: Str) -> Text { session.respond(edit game, line).text }
 
 // Mostly a fair try at the word, but at times with a lesson missing, or a sign that doesn't belong.
 fn attempt(edit rng: random.Rng, model: Model, word: Word) -> List<Mark> {
@@ -52,7 +49,7 @@ fn random_line(edit rng: random.Rng, edit game: Game, model: Model, practice_in_
     return "practice {word.name} {as_typed(attempt(edit rng, model, word))}"
   }
 
-  if rng.below(3) == 0 { return answer(edit game, "ask").lines()[1] }
+  if rng.below(3) == 0 { return answer_to(edit game, "ask").lines()[1] }
   "write {as_typed(attempt(edit rng, model, customers[model.served].wants))}"
 }
 
@@ -64,7 +61,7 @@ fn expect_same_turn(edit game: Game, edit model: Model, line: Str) {
     else => panic("only tablets are typed here")
   }
 
-  text = content(answer(edit game, line))
+  text = content(answer_to(edit game, line))
   expect text.starts_with(on_one_line(scene)) == (verdict is :misread | :nothing_new | :shelved)
   expect text.contains(match verdict {
     :not_drawn => "You haven't learned to draw"
@@ -98,7 +95,7 @@ fn expect_same_turn(edit game: Game, edit model: Model, line: Str) {
 }
 
 fn expect_page(edit game: Game, line: Str, expected: Str) {
-  expect content(answer(edit game, line)) == on_one_line(expected)
+  expect content(answer_to(edit game, line)) == on_one_line(expected)
 }
 
 fn expect_same_pages(edit game: Game, model: Model) {
@@ -117,7 +114,7 @@ fn expect_same_pages(edit game: Game, model: Model) {
 
   if customers.get(model.served) is some(customer) {
     ending = "{model_pages.palette_page(model)} {customer.tip else ""} {model_pages.example(model)}"
-    expect on_one_line(answer(edit game, "look")).ends_with(". {on_one_line(ending)}")
+    expect on_one_line(answer_to(edit game, "look")).ends_with(". {on_one_line(ending)}")
   }
 
   expect game == before
@@ -174,7 +171,7 @@ test "the example under a request serves the customer, whatever was practiced fi
       expect_same_turn(edit game, edit model, line)
     }
 
-    if answer(edit game, "look").lines().first_where(row => row.starts_with("  write "))
+    if answer_to(edit game, "look").lines().first_where(row => row.starts_with("  write "))
         is some(example) {
       expect_same_turn(edit game, edit model, example)
       expect model.served == served + 1

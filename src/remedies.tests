@@ -4,10 +4,9 @@ import ./apprentice { read_aloud }
 import ./commands { as_typed }
 import ./conventions { Mark, Tablet, knows }
 import ./game { Game }
-import ./helpers { game_after, random_spelling }
+import ./helpers { answer_to, game_after, random_spelling }
 import ./language { Word }
 import ./narration { glossed }
-import ./session
 import ./signs { Role, Sign, Value }
 
 fn candidates(past: [Tablet], marks: [Mark]) -> List<Word> {
@@ -86,8 +85,8 @@ fn try_a_word(edit game: Game, edit rng: random.Rng) -> Text? {
   meant = if rng.below(4) == 0 { Word.all[rng.below(Word.all.size)] } else { written }
   marks =
     careless_marks(edit rng, game.past(), try random_spelling(edit rng, written, game.signs()))
-  reply = session.respond(edit game, "practice {meant.name} {as_typed(marks)}")
-  text = reply.text.words().list().join(" ")
+  reply = answer_to(edit game, "practice {meant.name} {as_typed(marks)}")
+  text = reply.words().list().join(" ")
   (_, advice) = text.cut_text("You smooth the clay over. ")
   expect_helpful(try advice, game.past(), marks, meant)
 }

@@ -15,7 +15,9 @@ import ./reference
 import ./signs { Role, Sign, Value }
 import ./spelling
 
-pub data Reply { text: Text, is_last: Bool = false }
+// What comes of a line. Saving and leaving depend on the game's file, so they're left to the
+// caller.
+pub type Response = say(Text) | save(Text?) | quit
 
 pub fn greeting(game: Game) -> Text {
   if not game.past().is_empty() {
@@ -84,8 +86,8 @@ pub fn leave(game: Game) -> Text {
   "{if is_unseen { "{biography.script(game)}\n" } else { "" }}You put down the reed.\n"
 }
 
-fn carry_out(edit game: Game, command: Command) -> Text {
-  match command {
+fn carry_out(edit game: Game, command: Command) -> Response {
+  :say(match command {
     :write(marks) => write(edit game, marks)
     :practice(word, marks) => practice(edit game, word, marks)
     :ask => ask(game)
@@ -101,8 +103,9 @@ fn carry_out(edit game: Game, command: Command) -> Text {
     }
     :spell(text) => spelling.spell(game.past(), text)
     :help => reference.help
-    :quit => leave(game)
-  }
+    :save(name) => return :save(name)
+    :quit => return :quit
+  })
 }
 
 fn explain_mistake(mistake: Mistake) -> Text {
@@ -139,15 +142,14 @@ fn explain_refusal(refusal: Refusal) -> Text {
   }
 }
 
-pub fn respond(edit game: Game, line: Str) -> Reply {
+pub fn respond(edit game: Game, line: Str) -> Response {
   // Whatever is typed, the old tablets stay as they were, and at most one is added.
   claim (old game).past().is_prefix_of(game.past())
   claim game == old game or game.past().size == (old game).past().size + 1
 
   command = commands.parse(line) catch mistake {
-    return Reply { text: paragraph(printf.replace_control_chars(explain_mistake(mistake))) }
+    return :say(paragraph(printf.replace_control_chars(explain_mistake(mistake))))
   }
 
-  text = carry_out(edit game, command) catch refusal { paragraph(explain_refusal(refusal)) }
-  Reply { text, is_last: command is :quit }
+  carry_out(edit game, command) catch refusal { :say(paragraph(explain_refusal(refusal))) }
 }

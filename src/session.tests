@@ -1,9 +1,9 @@
-import ./helpers { game_after }
+import ./helpers { answer_to, game_after }
 
 // The answer to a line after this many customers, with its lines joined by spaces.
 fn answer(served: Size, line: Str) -> Text {
   var game = game_after(served)
-  respond(edit game, line).text.words().list().join(" ")
+  answer_to(edit game, line).words().list().join(" ")
 }
 
 test "a tablet that works is shelved, and the next customer comes" {
@@ -36,12 +36,12 @@ test "a slip is explained" {
 
 test "spaces around a lesson's = make no difference" {
   var game = game_after(1)
-  expect respond(edit game, "write fish = ka star = ni").text.contains("Customer 3 of 21")
-  expect respond(edit game, "woman =ma star=  ni").text.contains("Customer 4 of 21")
-  expect respond(edit game, "practice seed jar = t ox = a").text.contains("shelf as tablet 4.")
-  expect respond(edit game, "read 2").text
+  expect answer_to(edit game, "write fish = ka star = ni").contains("Customer 3 of 21")
+  expect answer_to(edit game, "woman =ma star=  ni").contains("Customer 4 of 21")
+  expect answer_to(edit game, "practice seed jar = t ox = a").contains("shelf as tablet 4.")
+  expect answer_to(edit game, "read 2")
     .starts_with("Tablet 2, written for the ferrywoman: fish=ka star=ni\n")
-  expect respond(edit game, "story fish = ka").text
+  expect answer_to(edit game, "story fish = ka")
     .ends_with("It lent its whole sound to the name Kani.\n")
   expect answer(0, "write ox = ka")
     == `The ox is "alu", so it can't be "ka". Try ox=picture, ox=alu, ox=a or ox=hint.`
@@ -50,7 +50,7 @@ test "spaces around a lesson's = make no difference" {
 test "a lesson that lacks its sign or its value is told so, and changes nothing" {
   var game = Game.new()
   line = each("write =ka", "write fish=", "ox =", "practice seed = t", "story = ka")
-  expect respond(edit game, line).text == "A lesson needs a sign and a value, as in fish=ka.\n"
+  expect answer_to(edit game, line) == "A lesson needs a sign and a value, as in fish=ka.\n"
   expect game == Game.new()
 }
 
@@ -79,14 +79,8 @@ test "the herder's example works after the ox has worn down" {
     _ = respond(edit game, "practice {line}")
   }
 
-  expect respond(edit game, "look").text.ends_with("Type:\n  write ox=picture\n")
-  expect respond(edit game, "write ox=picture").text.contains("Customer 2 of 21")
-}
-
-test "any line gets whole lines in answer, with no control characters" (line: Text) {
-  var game = Game.new()
-  text = respond(edit game, each(line, "write {line}", "fish={line}", "spell {line}")).text
-  expect text.ends_with("\n") and text.chars.all(c => c == '\n' or not c.is_unsafe_to_print())
+  expect answer_to(edit game, "look").ends_with("Type:\n  write ox=picture\n")
+  expect answer_to(edit game, "write ox=picture").contains("Customer 2 of 21")
 }
 
 test "practice says what came of it" {
@@ -99,16 +93,16 @@ test "practice says what came of it" {
 test "typing what she suggests finishes the game, even after a wasteful start" {
   var game = game_after(6)
   for line in ["mouth=s star fish", "sun=a mouth=s fish", "jar=t ox=a mouth"] {
-    expect respond(edit game, line).text.contains("It goes on the shelf")
+    expect answer_to(edit game, line).contains("It goes on the shelf")
   }
 
   while game.customer() is not none {
-    suggestion = respond(edit game, "ask").text.lines()[1]
-    expect respond(edit game, suggestion).text.contains("It goes on the shelf")
+    suggestion = answer_to(edit game, "ask").lines()[1]
+    expect answer_to(edit game, suggestion).contains("It goes on the shelf")
   }
 
   expect game.past().size > game.served()
-  expect respond(edit game, "ask").text.starts_with("Nobody is waiting")
+  expect answer_to(edit game, "ask").starts_with("Nobody is waiting")
 }
 
 test "after the last customer, nobody is waiting" {

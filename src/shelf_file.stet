@@ -1,6 +1,7 @@
 // The file that a game is kept in. This is the only module that touches files.
 import file_changes { Snapshot }
 import io
+import system
 import ./game { Game }
 import ./shelf_text
 
@@ -26,6 +27,18 @@ pub fn open(name: Str, path: Path) -> (ShelfFile, Game) {
   bytes = io.read(path)
   game = shelf_text.decode(bytes.utf8_lossy())
   (ShelfFile { name, path, seen: Snapshot { bytes } }, game)
+}
+
+// Writes the game to a new file. Fails with `exists` if anything has that name.
+pub fn create(name: Str, game: Game) -> ShelfFile {
+  // The player types this name, and may choose any place, as they can on the command line.
+  path = system.any_path(name)
+
+  // A name that's taken is refused as that, even where nothing could have been written.
+  if io.exists(path) { fail io.error(path, :exists) }
+  bytes = shelf_text.encode(game).into_bytes()
+  io.save_new(path, bytes)
+  ShelfFile { name, path, seen: Snapshot { bytes } }
 }
 
 // Replaces the whole file in one step, unless something else has changed it.

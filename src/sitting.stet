@@ -1,10 +1,12 @@
 // One run of the program: a game, and the file that keeps it, if it has one.
 import printf
 import ./game { Game }
-import ./session { Reply }
+import ./session
 import ./shelf_file { ShelfFile }
 
 pub type Sitting { pub readonly game: Game, file: ShelfFile? = none }
+
+pub data Reply { text: Text, is_last: Bool = false }
 
 pub fn Sitting.new() -> Sitting { Sitting { game: Game.new() } }
 
@@ -20,13 +22,35 @@ fn not_saved(name: Str) -> Text {
   unwrapped("Your shelf couldn't be saved to {name}. Type save and another name.")
 }
 
+fn kept_in(name: Str) -> Text { unwrapped("Your shelf is kept in {name}.") }
+
+fn Sitting.save(edit self, name: Text?) -> Text {
+  if edit @file is some(file) and (name is none or name == file.name) {
+    file.save(@game) catch _ { return not_saved(file.name) }
+    return kept_in(file.name)
+  }
+
+  new_name = name else return "Type it like this: save my-shelf\n"
+  @file = shelf_file.create(new_name, @game) catch e {
+    if e.reason != :exists { return not_saved(new_name) }
+    return unwrapped("There's already a file called {new_name}. Choose another name.")
+  }
+
+  kept_in(new_name)
+}
+
 // Answers a line. Any tablet that it shelves is saved before the player can be told of it.
 pub fn Sitting.respond(edit self, line: Str) -> Reply {
   shelved = @game.past().size
-  var reply = session.respond(edit @game, line)
-  if @game.past().size > shelved and edit @file is some(file) {
-    file.save(@game) catch _ { reply.text.add(not_saved(file.name)) }
-  }
+  match session.respond(edit @game, line) {
+    :say(text) => {
+      if @game.past().size > shelved and edit @file is some(file) {
+        file.save(@game) catch _ { return Reply { text: text + not_saved(file.name) } }
+      }
 
-  reply
+      Reply { text }
+    }
+    :save(name) => Reply { text: @save(name) }
+    :quit => Reply { text: session.leave(@game), is_last: true }
+  }
 }

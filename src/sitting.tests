@@ -1,3 +1,4 @@
+import file_details
 import io
 import system { FakeDisk }
 
@@ -55,4 +56,69 @@ test "wherever a save fails, the next one works" {
   Fs.failing_changes = []
   expect not sitting.answer("fish=ka star=ni").contains(complaint)
   expect io.read_text("mine") == "{heading}write ox\nwrite fish=ka star=ni\n"
+}
+
+test "any line gets whole lines in answer, with no control characters" (line: Text) {
+  var sitting = Sitting.new()
+  text = sitting.answer(each(line, "write {line}", "fish={line}", "spell {line}", "save {line}"))
+  expect text.ends_with("\n") and text.chars.all(c => c == '\n' or not c.is_unsafe_to_print())
+}
+
+test "no file is touched until I save" {
+  var sitting = Sitting.new()
+  _ = sitting.answer("ox")
+  expect sitting.answer("save") == "Type it like this: save my-shelf\n"
+  expect Fs.files.is_empty()
+  expect sitting.answer("save mine") == "Your shelf is kept in mine.\n"
+  expect Fs.files.keys() == ["mine"] and io.read_text("mine") == "{heading}write ox\n"
+}
+
+test "a new name becomes the game's file, and the earlier one stays as it stands" {
+  var sitting = sit_down()
+  _ = sitting.answer("ox")
+  expect sitting.answer("save Other") == "Your shelf is kept in Other.\n"
+  _ = sitting.answer("fish=ka star=ni")
+  expect sitting.answer(each("save", "save Other")) == "Your shelf is kept in Other.\n"
+  expect sitting.answer("save mine") == "There's already a file called mine. Choose another name.\n"
+  expect io.read_text("mine") == "{heading}write ox\n"
+  expect io.read_text("Other") == "{heading}write ox\nwrite fish=ka star=ni\n"
+}
+
+test "any other name that exists is refused, even on a full disk" {
+  var sitting = sit_down()
+  io.make_folders("folder")
+  io.save("taken", "a shopping list")
+  file_details.make_symlink("nothing", "link")
+  if each(false, true) { Fs.free_bytes = 0 }
+  before = copy Fs.files
+  name = each("taken", "folder", "link", "./mine", ".")
+  expect sitting.answer("save {name}")
+    == "There's already a file called {name}. Choose another name.\n"
+  expect Fs.files == before
+}
+
+test "after a failed save, the game keeps the file that it had" {
+  var sitting = sit_down()
+  expect sitting.answer("save nowhere/x")
+    == "Your shelf couldn't be saved to nowhere/x. Type save and another name.\n"
+  _ = sitting.answer("ox")
+  expect io.read_text("mine") == "{heading}write ox\n"
+}
+
+test "save leaves a second window's tablets alone, and another name rescues mine" {
+  var first = sit_down(), second = sit_down()
+  _ = second.answer("practice seed jar=t ox=a")
+  expect first.answer(each("save", "save mine")) == complaint
+  _ = first.answer("ox")
+  expect first.answer("save rescued") == "Your shelf is kept in rescued.\n"
+  expect io.read_text("mine") == "{heading}practice seed jar=t ox=a\n"
+  expect io.read_text("rescued") == "{heading}write ox\n"
+}
+
+test "a name may be a path, and is shown whole however long it is" {
+  var sitting = Sitting.new()
+  io.make_folders("games")
+  name = "games/{"My  Shelf ".repeat(9)}2"
+  expect sitting.answer("save {name}") == "Your shelf is kept in {name}.\n"
+  expect Fs.files.keys() == [name]
 }
