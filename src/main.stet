@@ -27,7 +27,7 @@ fn play(take sitting: Sitting) {
     if reply.is_last { return }
   }
 
-  io.write_stdout(session.leave(sitting.game))
+  io.write_stdout(sitting.leave())
 }
 
 fn report_unopened(file: cli.File, reason: Str) -> u8 {

@@ -36,6 +36,8 @@ test "on a terminal, it answers a line before it reads the next" with scenarios 
     expect becomes_true(1s, () => player.terminal_output().contains("Customer 2 of 21"))
     expect not player.terminal_output().contains("> write ox")
     player.type_text("quit\n")
+    expect becomes_true(1s, () => player.terminal_output().contains("Your shelf isn't saved."))
+    player.type_text("quit\n")
     expect player.wait_for_exit(1s) == 0
   })
 }
@@ -103,7 +105,9 @@ test "a finished game opens from a file that was typed by hand, and leaves it as
 
     expect run.stdout.contains("Tablet 2, written for the ferrywoman: fish=ka star=ni\n")
     expect run.stdout.contains("It lent its whole sound to the name Kani,")
-    expect run.stdout.contains("it teaches her nothing new")
+    expect run.stdout.ends_with(
+      "reuse the clay.\n\nYour shelf is kept in done.txt.\nYou put down the reed.\n"
+    )
     expect read_file("done.txt") == text
   })
 }
@@ -177,18 +181,89 @@ const first_day = """
 
   """
 
-test "each tablet is saved with no extra words, and the game goes on as if I had never left"
-    with scenarios {
+const goodbye = "Your shelf is kept in mine.txt.\nYou put down the reed.\n"
+
+test "each tablet is saved with no extra words, and I go on as if I had never left" with scenarios {
   with_program(() => {
     second_day = "tablets\nread 3\nask\nox=a barley fish\n"
-    unbroken = run_command("", input: first_day + second_day).stdout
-    (before, some(after)) = unbroken.cut_text("> tablets\n") else panic("it wasn't echoed")
-    expect run_command("mine.txt", input: first_day).stdout.starts_with(before)
+    unbroken = run_command("", input: first_day + second_day + "quit\nquit\n").stdout
+    (first_part, some(rest)) = unbroken.cut_text("> tablets\n") else panic("it wasn't echoed")
+    [second_part, _, parting] = rest.split_text("> quit\n").list() else panic("it didn't warn")
+    expect run_command("mine.txt", input: first_day)
+      == CommandResult { stdout: first_part + goodbye }
     expect read_file("mine.txt") == heading + eight_tablets
 
-    run = run_command("mine.txt", input: second_day)
-    expect run.stdout.starts_with("THE FIRST SCRIBE\n\nWelcome back. Your shelf holds 8 tablets.\n")
-    expect run.stdout.ends_with("> tablets\n{after}")
+    request = first_part.cut_text("--- Customer 8").1 else panic("the well digger didn't come")
+    letters = parting.trim_suffix("You put down the reed.\n\n")
+    expect letters.contains("It became a letter in")
+    expect run_command("mine.txt", input: second_day + "save\nquit\n") == CommandResult {
+      stdout: "THE FIRST SCRIBE\n\nWelcome back. Your shelf holds 8 tablets.\n\n"
+        + "--- Customer 8{request}> tablets\n{second_part}"
+        + "> save\n\nYour shelf is kept in mine.txt.\n\n> quit\n{letters}{goodbye}\n",
+    }
+
     expect read_file("mine.txt") == "{heading}{eight_tablets}write ox=a barley fish\n"
+  })
+}
+
+// Types the lines into a new game, and expects each answer to end as it's given here.
+fn expect_dialogue(turns: [(Str, Str)]) {
+  run = run_command("", input: turns.map(((line, _)) => "{line}\n").join(""))
+  answers = run.stdout.split_text("\n> ").list()[1..]
+  expect run.exit_code == 0 and answers.size == turns.size
+  for at, (line, ending) in turns {
+    expect answers[at].starts_with("{line}\n") and answers[at].trim_end().ends_with("\n\n{ending}")
+  }
+}
+
+const warning = "Your shelf isn't saved. Type save and a name, or quit again to leave."
+
+const ferrywoman_example = """
+  A name can't be drawn, but a fish is "ka" and a star is "ni". Give Nisaba a
+  lesson for each sign:
+    write fish=ka star=ni
+  """
+
+test "a game with no file can be saved under one name and then another" with scenarios {
+  with_program(() => {
+    write_file("taken.txt", "a shopping list\n")
+    expect_dialogue([
+      ("write ox", ferrywoman_example),
+      ("quit", warning),
+      ("save", "Type it like this: save my-shelf"),
+      ("quit", warning),
+      ("save taken.txt", "There's already a file called taken.txt. Choose another name."),
+      ("save nowhere/x", "Your shelf couldn't be saved to nowhere/x. Type save and another name."),
+      ("save First", "Your shelf is kept in First."),
+      ("SAVE My Shelf", "Your shelf is kept in My Shelf."),
+      ("write fish=ka star=ni", "Borrow two pictures for their sounds again."),
+      ("save My Shelf", "Your shelf is kept in My Shelf."),
+      ("save First", "There's already a file called First. Choose another name."),
+      ("quit", "Your shelf is kept in My Shelf.\nYou put down the reed."),
+    ])
+
+    expect read_file("taken.txt") == "a shopping list\n"
+    expect read_file("My Shelf") == "{heading}write ox\nwrite fish=ka star=ni\n"
+    expect run_command("First", input: "tablets\n").stdout.ends_with("""
+      > tablets
+
+      1  alu (ox)  for the herder
+      Type read and a number to take one down.
+
+      Your shelf is kept in First.
+      You put down the reed.
+
+      """)
+  })
+}
+
+test "I can leave without saving, by a second quit or the end of the input" with scenarios {
+  with_program(() => {
+    expect_dialogue([
+      ("write ox", ferrywoman_example),
+      ("exit", warning),
+      ("quit", "You put down the reed."),
+    ])
+    expect_dialogue([("write ox", "{ferrywoman_example}\n\nYou put down the reed.")])
   })
 }

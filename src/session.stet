@@ -81,9 +81,9 @@ fn ask(game: Game) -> Text {
 }
 
 // A player who leaves before the ending still gets to see their letters.
-pub fn leave(game: Game) -> Text {
+pub fn leave(game: Game, last_note: Str = "") -> Text {
   is_unseen = game.customer() is not none and not biography.alphabet(game.past()).is_empty()
-  "{if is_unseen { "{biography.script(game)}\n" } else { "" }}You put down the reed.\n"
+  "{if is_unseen { "{biography.script(game)}\n" } else { "" }}{last_note}You put down the reed.\n"
 }
 
 fn carry_out(edit game: Game, command: Command) -> Response {

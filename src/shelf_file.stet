@@ -7,6 +7,7 @@ import ./shelf_text
 
 pub type ShelfFile {
   pub readonly name: Text,  // This is as the player gave it.
+  pub readonly tablets_saved: Int,
   path: Path,
   seen: Snapshot,  // What this sitting last read from the file, or wrote to it.
 }
@@ -26,7 +27,7 @@ pub fn open(name: Str, path: Path) -> (ShelfFile, Game) {
   create_if_missing(path)
   bytes = io.read(path)
   game = shelf_text.decode(bytes.utf8_lossy())
-  (ShelfFile { name, path, seen: Snapshot { bytes } }, game)
+  (ShelfFile { name, tablets_saved: game.past().size, path, seen: Snapshot { bytes } }, game)
 }
 
 // Writes the game to a new file. Fails with `exists` if anything has that name.
@@ -38,7 +39,7 @@ pub fn create(name: Str, game: Game) -> ShelfFile {
   if io.exists(path) { fail io.error(path, :exists) }
   bytes = shelf_text.encode(game).into_bytes()
   io.save_new(path, bytes)
-  ShelfFile { name, path, seen: Snapshot { bytes } }
+  ShelfFile { name, tablets_saved: game.past().size, path, seen: Snapshot { bytes } }
 }
 
 // Replaces the whole file in one step, unless something else has changed it.
@@ -52,4 +53,5 @@ pub fn ShelfFile.save(edit self, game: Game) {
   }
 
   @seen = Snapshot { bytes }
+  @tablets_saved = game.past().size
 }

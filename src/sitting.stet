@@ -4,7 +4,11 @@ import ./game { Game }
 import ./session
 import ./shelf_file { ShelfFile }
 
-pub type Sitting { pub readonly game: Game, file: ShelfFile? = none }
+pub type Sitting {
+  pub readonly game: Game,
+  file: ShelfFile? = none,
+  is_warned: Bool = false,  // The last line was a quit that would have lost a tablet.
+}
 
 pub data Reply { text: Text, is_last: Bool = false }
 
@@ -39,8 +43,16 @@ fn Sitting.save(edit self, name: Text?) -> Text {
   kept_in(new_name)
 }
 
+fn Sitting.is_saved(self) -> Bool { @game.past().size == (@file?.tablets_saved else 0) }
+
+// The last words of the sitting, after a quit or at the end of the input.
+pub fn Sitting.leave(self) -> Text {
+  session.leave(@game, if @file is some(file) and @is_saved() { kept_in(file.name) } else { "" })
+}
+
 // Answers a line. Any tablet that it shelves is saved before the player can be told of it.
 pub fn Sitting.respond(edit self, line: Str) -> Reply {
+  was_warned = replace(edit @is_warned, false)
   shelved = @game.past().size
   match session.respond(edit @game, line) {
     :say(text) => {
@@ -51,6 +63,10 @@ pub fn Sitting.respond(edit self, line: Str) -> Reply {
       Reply { text }
     }
     :save(name) => Reply { text: @save(name) }
-    :quit => Reply { text: session.leave(@game), is_last: true }
+    :quit if was_warned or @is_saved() => Reply { text: @leave(), is_last: true }
+    :quit => {
+      @is_warned = true
+      Reply { text: "Your shelf isn't saved. Type save and a name, or quit again to leave.\n" }
+    }
   }
 }

@@ -122,3 +122,41 @@ test "a name may be a path, and is shown whole however long it is" {
   expect sitting.answer("save {name}") == "Your shelf is kept in {name}.\n"
   expect Fs.files.keys() == [name]
 }
+
+const warning = Reply {
+  text: "Your shelf isn't saved. Type save and a name, or quit again to leave.\n",
+}
+
+const plain_goodbye = Reply { text: "You put down the reed.\n", is_last: true }
+
+const goodbye = Reply {
+  text: "Your shelf is kept in mine.\nYou put down the reed.\n",
+  is_last: true,
+}
+
+test "with no tablet to lose, quit leaves at once" {
+  var fileless = Sitting.new(), sitting = sit_down()
+  expect fileless.respond("quit") == plain_goodbye
+  expect sitting.respond("quit") == goodbye
+}
+
+test "only a second quit on the very next line leaves a tablet unsaved" {
+  var sitting = Sitting.new()
+  _ = sitting.answer("ox")
+  expect sitting.respond(each("quit", "exit")) == warning
+  _ = sitting.answer(each("", "look", "dance", "quit now", "save", "save nowhere/x", "fish"))
+  expect sitting.respond("quit") == warning
+  expect sitting.respond(each("quit", " EXIT ")) == plain_goodbye
+}
+
+test "a shelf isn't said to be kept until its last tablet is saved" {
+  var sitting = sit_down()
+  Fs.free_bytes = 0
+  _ = sitting.answer("ox")
+  expect sitting.answer("save") == complaint
+  Fs.free_bytes = 1_000_000
+  expect sitting.leave() == plain_goodbye.text
+  expect sitting.respond("quit") == warning
+  _ = sitting.answer(each("save", "fish=ka star=ni"))
+  expect sitting.respond("quit") == goodbye
+}
