@@ -1,6 +1,8 @@
 // These tests run the real main on a simulated machine.
+import sim
 import server/scenarios {
-  CommandResult, becomes_true, read_file, run_command, set_disk_fault, start_command, write_file,
+  CommandResult, becomes_true, power_loss, read_file, run_command, set_disk_fault, start_command,
+  write_file,
 }
 import ./helpers { walkthrough }
 
@@ -265,5 +267,63 @@ test "I can leave without saving, by a second quit or the end of the input" with
       ("quit", "You put down the reed."),
     ])
     expect_dialogue([("write ox", "{ferrywoman_example}\n\nYou put down the reed.")])
+  })
+}
+
+// The last answer to say that everything so far is saved counts this many tablets.
+fn tablets_promised(output: Str, has_file: Bool) -> Int {
+  var shelved = 0, promised = 0, is_saving = has_file
+  for answer in output.split_text("\n> ") {
+    is_tablet = answer.contains("It goes on the shelf")
+    if is_tablet { shelved += 1 }
+    if answer.contains("is kept in") { (is_saving, promised) = (true, shelved) }
+    if is_tablet and is_saving and not answer.contains("couldn't be saved") { promised = shelved }
+  }
+
+  promised
+}
+
+test "however it's stopped, my file still opens, with every tablet that was saved" with scenarios {
+  has_file = each(true, false)
+  with_program(() => {
+    input = "write ox\nsave mine.txt\nwrite fish=ka star=ni\npractice seed jar=t ox=a\n"
+    run = simulate(() => run_command(if has_file { "mine.txt" } else { "" }, input))
+    power_loss()
+    expect run_command("mine.txt").exit_code == 0
+    text = read_file("mine.txt") else panic("opening creates it")
+    expect (heading + eight_tablets).starts_with(text) and text.ends_with("\n")
+    expect text.lines().size - 1 >= tablets_promised(run.stdout, has_file)
+  })
+}
+
+fn keep_one_tablet(tablet: Str, is_named_at_start: Bool) -> CommandResult {
+  if is_named_at_start { return run_command("mine.txt", input: tablet) }
+  run_command("", input: "{tablet}\nsave mine.txt")
+}
+
+// The window has said that this tablet is saved exactly when the file has it.
+fn expect_honest(window: CommandResult, tablet: Str) {
+  expect window.exit_code == 0 and window.stdout.contains("It goes on the shelf")
+  text = read_file("mine.txt") else panic("neither window made the file")
+  expect text.lines().has(tablet) == window.stdout.ends_with(goodbye)
+}
+
+test "two windows that start and save at once don't lose a tablet that either saved"
+    with scenarios {
+  (mine, theirs) = ("write ox", "practice seed jar=t ox=a")
+  (names_mine, names_theirs) = (each(true, false), each(true, false))
+  operation = each(1..=60)
+  with_program(() => {
+    (first, second) = sim.pause_at_file_operation(
+      operation,
+      5s,  // A sync that stalls for 30 s counts as a failing disk, which the test above covers.
+      () => keep_one_tablet(mine, names_mine),
+      _ => keep_one_tablet(theirs, names_theirs),
+    )
+
+    if operation == 60 { expect second is none }  // So no operation was left out.
+    expect_honest(first, mine)
+    if second is some(other) { expect_honest(other, theirs) }
+    expect run_command("mine.txt").stdout.contains("Welcome back.")
   })
 }

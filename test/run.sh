@@ -25,3 +25,36 @@ test "$(grep -c 'A lesson needs a sign and a value' out)" = 1
 # So does a long sitting.
 { cat "$walkthrough"; yes 'practice seed arrow ox' | head -n 5000; } | "$PROGRAM" > out
 test "$(grep -c 'teaches her nothing new' out)" = 5000
+
+# A game that's left after every tablet ends as one that never was.
+while read -r tablet; do echo "$tablet" | "$PROGRAM" mine.txt > out; done < "$walkthrough"
+{ echo 'The First Scribe shelf'; sed 's/^/write /' "$walkthrough"; } | cmp - mine.txt
+grep -q 'Your script is called the SIALU' out
+
+# A very long file opens and isn't changed, and a slip at its end is found by its line.
+{ cat mine.txt; yes '' | head -n 1000000; } > long.txt
+cp long.txt before.txt
+"$PROGRAM" long.txt < /dev/null | grep -q 'Your shelf holds 21 tablets'
+cmp long.txt before.txt
+echo "practice seed $(yes 'star woman' | head -n 50000 | tr '\n' ' ')" >> long.txt
+status=0
+"$PROGRAM" long.txt < /dev/null > out 2> err || status=$?
+test "$status" = 1
+test ! -s out
+grep -q 'long.txt: line 1000023: ' err
+
+# A name may lead anywhere, and one that no file can have is only a failed save.
+mkdir games
+{ echo "save $PWD/games/a"; echo 'save games/../b'; echo "save $(yes x | head -n 50000 | tr -d '\n')"; echo ox; } |
+  "$PROGRAM" > out
+test "$(grep -c "couldn't be saved" out)" = 1
+test "$(cat games/a)" = 'The First Scribe shelf'
+test "$(tail -n 1 b)" = 'write ox'
+
+# Windows that race to save under one name have one winner, whose tablet is the one in the file.
+for tablet in 'write ox' 'practice seed jar=t ox=a' 'practice jar jar=tu' 'practice star star=ni'; do
+  printf '%s\nsave race.txt\n' "$tablet" | "$PROGRAM" > "window $tablet" &
+done
+wait
+test "$(grep -l 'is kept in' window*)" = "window $(tail -n 1 race.txt)"
+test "$(grep -l 'already a file' window* | wc -l)" -eq 3
