@@ -8,7 +8,7 @@ each letter's biography.
     tmp/main
 
 It reads and prints whole lines, and needs a terminal that shows UTF-8. Type `help` for the
-commands, or `ask` if you're stuck. A game isn't saved. To see a whole one, with spoilers:
+commands, or `ask` if you're stuck. To see a whole game, with spoilers:
 
     tmp/main < test/walkthrough.txt
 
@@ -34,6 +34,26 @@ When a first sound has worked in three, the sign shrinks to a letter and loses i
 
 Two pictures begin with each of the ten sounds, and you choose which to wear down. `read 2` takes an
 old tablet off the shelf, `script` tells your letters' lives, and `spell Ada` writes a name in them.
+
+## Keeping your shelf
+Name a file when you start, and you can stop anywhere and come back to it, even after the ending:
+
+    tmp/main my-shelf
+
+A missing file is created, and each tablet is saved as it goes on the shelf. If you started without
+one, no file is touched until you type `save my-shelf`, and that's the game's file from then on.
+`save` never takes over a file that's already there. If saving fails, or a second window has changed
+the file, you're told, and can `save` under another name. `quit` asks before it leaves a tablet unsaved.
+
+The file is plain text, with a line for each tablet:
+
+    The First Scribe shelf
+    write ox
+    write fish=ka star=ni
+    practice seed jar=t ox=a
+
+You may edit it between sittings, but each tablet has to earn its place again. If one doesn't, the
+game names the line and doesn't start.
 
 ## What's proved
 Reading, for tablets of any length and any shelf:

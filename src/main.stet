@@ -8,6 +8,8 @@ import ./shelf_text { BadLine }
 import ./sitting { Sitting }
 
 // Invent writing for a village. Type help in the game for its commands.
+// With a FILE, you go on where you left off, and every tablet is saved there.
+// Without one, nothing is saved until you type save and a name.
 data Options {
   file: cli.File?,  // the file that keeps your shelf, which is created if it's missing
 }

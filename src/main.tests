@@ -25,7 +25,7 @@ test "a piped lesson is echoed with its spaces" with scenarios {
 
 test "it takes one argument at most" with scenarios {
   with_program(() => {
-    expect run_command("--help").stdout.contains("usage")
+    expect run_command("--help").stdout.contains("usage: scribe [FILE]")
     expect run_command("mine.txt extra").exit_code == 2
   })
 }

@@ -30,7 +30,12 @@ pub const help = """
     story SIGN           one sign's life so far
     script               your letters, and the life of each
     spell NAME           your own name, in your letters
-    quit                 leave (the game isn't saved)
+    save NAME            keep your shelf in a new file
+    save                 save to the game's file again
+    quit                 leave (it asks first if a tablet isn't saved)
+
+  Once the game has a file, every tablet is saved as it goes on the shelf. To
+  come back to it, give the file's name when you start the program.
 
   """
 
