@@ -43,7 +43,8 @@ Name a file when you start, and you can stop anywhere and come back to it, even 
 A missing file is created, and each tablet is saved as it goes on the shelf. If you started without
 one, no file is touched until you type `save my-shelf`, and that's the game's file from then on.
 `save` never takes over a file that's already there. If saving fails, or a second window has changed
-the file, you're told, and can `save` under another name. `quit` asks before it leaves a tablet unsaved.
+the file, you're told, and can `save` under another name. `quit` asks before it leaves a tablet
+unsaved.
 
 The file is plain text, with a line for each tablet:
 
@@ -91,10 +92,22 @@ Finishing:
   already a letter before that tablet. A biography's sentences are sorted by their dates. That each
   is given the right date and words, and that none is left out, is only tested.
 
-The proofs stop at the game's values: none is about how a typed line is parsed, that it reaches the
-right rule, or the text that's printed. They take the tables of words, signs and customers as given,
-and suppose that memory and the stack don't run out. `ask`, and the rules for serving and practice,
-are proved not to panic. The rest is proved only for calls that return.
+Saving:
+- A game's moves are all that has to be kept. Whatever line you type, either the game doesn't change,
+  or it gains one move, which gives the very same game when it's made again. That the file's text
+  gives those moves back is only tested.
+- The program writes files only by two library calls: one refuses a name that's taken, and the other
+  a file that doesn't hold what's expected. Opening writes only where there's no file. A save writes
+  the whole game, and tablets count as saved only once the write has succeeded. That a save expects
+  the right bytes, those that the sitting last read or wrote, is only tested.
+- Once the game has a file, a new tablet is either saved before its answer is ready, or the answer
+  ends by saying that it couldn't be. With a tablet unsaved, only a second `quit` in a row leaves,
+  apart from the end of the input.
+
+No proof is about how a typed line is parsed, that it reaches the right rule, or the wording of
+what's printed. They take the tables of words, signs and customers as given, and suppose that memory
+and the stack don't run out. `ask`, and the rules for serving and practice, are proved not to panic.
+The rest is proved only for calls that return.
 
 ## What's only tested
 - All that's printed. Dozens of random games, with practice, mistakes and advice among the customers,
@@ -109,3 +122,10 @@ are proved not to panic. The rest is proved only for calls that return.
 - That the search for advice finds a move without the plain plan's help.
 - Which values she records when a tablet says one word in two ways.
 - `spell`, and that very long lines and long sittings don't stop the game.
+- That a file gives back the game that was saved, after every tablet of a dozen random games, and
+  that a file with a bad line is refused by that line's number.
+- That the file still opens, with every tablet that was saved, after a kill, a power cut or a disk
+  failure at each step of a save, and that two windows lose none of each other's saved tablets.
+  Windows take turns, but another program doesn't, so its edit in the very instant of a save can be
+  lost.
+- The answers to `save`, the words on leaving, and that no file is touched until you name one.

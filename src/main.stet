@@ -1,11 +1,15 @@
 // The First Scribe: reads one command from each line of input, and prints the game's answer.
 import cli
+import file_changes { Snapshot }
 import io
 import printf
 import system
 import ./session
 import ./shelf_text { BadLine }
 import ./sitting { Sitting }
+
+// The only writes are those that refuse a name that's taken, or a file that has changed.
+claim never uses files except [files.read, io.save_new, Snapshot.replace_if_unchanged]
 
 // Invent writing for a village. Type help in the game for its commands.
 // With a FILE, you go on where you left off, and every tablet is saved there.

@@ -24,6 +24,10 @@ fn create_if_missing(path: Path) {
 }
 
 pub fn open(name: Str, path: Path) -> (ShelfFile, Game) {
+  // Opening writes only where there's no file.
+  claim never uses files except [files.read, Snapshot.replace_if_unchanged]
+  claim before Snapshot.replace_if_unchanged(expected, _, _, _) { expected.bytes is none }
+
   create_if_missing(path)
   bytes = io.read(path)
   game = shelf_text.decode(bytes.utf8_lossy())
@@ -32,6 +36,12 @@ pub fn open(name: Str, path: Path) -> (ShelfFile, Game) {
 
 // Writes the game to a new file. Fails with `exists` if anything has that name.
 pub fn create(name: Str, game: Game) -> ShelfFile {
+  claim never uses files except [files.read, io.save_new]
+  claim if succeeds {
+    result.tablets_saved == game.past().size
+      and any io.save_new(_, written, _) returned _ { written == shelf_text.encode(game).bytes }
+  }
+
   // The player types this name, and may choose any place, as they can on the command line.
   path = system.any_path(name)
 
@@ -44,6 +54,15 @@ pub fn create(name: Str, game: Game) -> ShelfFile {
 
 // Replaces the whole file in one step, unless something else has changed it.
 pub fn ShelfFile.save(edit self, game: Game) {
+  // It writes only over what this sitting last saw, and no tablet counts as saved until it has.
+  claim never uses files except [files.read, Snapshot.replace_if_unchanged]
+  claim before Snapshot.replace_if_unchanged(expected, _, written, _) {
+    expected.bytes == (old @seen).bytes and written == shelf_text.encode(game).bytes
+  }
+
+  claim if succeeds { Snapshot.replace_if_unchanged returned _ }
+  claim @tablets_saved == if succeeds { game.past().size } else { old @tablets_saved }
+
   bytes = shelf_text.encode(game).into_bytes()
   @seen.replace_if_unchanged(@path, bytes) catch e {
     // The last sync can fail with the new bytes already in place. They're still our own, so they

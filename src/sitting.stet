@@ -52,6 +52,18 @@ pub fn Sitting.leave(self) -> Text {
 
 // Answers a line. Any tablet that it shelves is saved before the player can be told of it.
 pub fn Sitting.respond(edit self, line: Str) -> Reply {
+  // Once the game has a file, a new tablet is either saved, or the answer ends by saying it isn't.
+  claim if (old @file) is some(file) and @game != old @game {
+    @file?.tablets_saved == @game.past().size or result.text.ends_with(not_saved(file.name))
+  }
+
+  // It takes two quits in a row to leave a tablet unsaved.
+  claim if result.is_last and not old @is_warned {
+    @game.past().is_empty() or @file?.tablets_saved == @game.past().size
+  }
+
+  claim if result.is_last or @is_warned { last session.respond returned :quit }
+
   was_warned = replace(edit @is_warned, false)
   shelved = @game.past().size
   match session.respond(edit @game, line) {
