@@ -310,6 +310,7 @@ fn expect_honest(window: CommandResult, tablet: Str) {
 
 test "two windows that start and save at once don't lose a tablet that either saved"
     with scenarios {
+  set_time_limit(120s)
   (mine, theirs) = ("write ox", "practice seed jar=t ox=a")
   (names_mine, names_theirs) = (each(true, false), each(true, false))
   operation = each(1..=60)
