@@ -3,7 +3,7 @@
 ## Open questions about the spec
 - **Should `quit` look at the file again?** A tablet counts as saved once this sitting has read it from
   the file or written it there. So if something else removes the file after my last tablet, `quit`
-  still says that my shelf is kept in it. `save` would have noticed.
+  still says that my shelf is kept in it, even if a `save` has just failed for that reason.
 
 ## Rules that must always hold
 1. The apprentice reads a sign only with a value that I gave her, or that she picked up from tablets
