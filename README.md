@@ -97,9 +97,9 @@ Saving:
   or it gains one move, which gives the very same game when it's made again. That the file's text
   gives those moves back is only tested.
 - The program writes files only by two library calls: one refuses a name that's taken, and the other
-  a file that doesn't hold what's expected. Opening writes only where there's no file. A save writes
-  the whole game, and tablets count as saved only once the write has succeeded. That a save expects
-  the right bytes, those that the sitting last read or wrote, is only tested.
+  a file that doesn't hold what's expected. Opening writes only where there's no file. Tablets
+  count as saved only once the write of the game's text has succeeded. That a save goes to the right
+  file, and expects just what the sitting last read or wrote there, is only tested.
 - Once the game has a file, a new tablet is either saved before its answer is ready, or the answer
   ends by saying that it couldn't be. With a tablet unsaved, only a second `quit` in a row leaves,
   apart from the end of the input.
