@@ -1,9 +1,12 @@
 # Notes
 
 ## Open questions about the spec
-- **Should `quit` look at the file again?** A tablet counts as saved once this sitting has read it from
-  the file or written it there. So if something else removes the file after my last tablet, `quit`
-  still says that my shelf is kept in it, even if a `save` has just failed for that reason.
+- **Should `discard` be able to undo a letter?** Nisaba is to forget what the tablet taught her, but
+  rule 3 says that a letter stays a letter. The rule wins, so a practice tablet stays if a letter
+  would be left with fewer than three words.
+- **What should `discard` do when a later tablet needs this one?** Without it, the later one could
+  read differently (rules 1 and 4) or stop the file from opening (rules 9 and 10). So the discard is
+  refused. If the later one is practice too, I can discard that first.
 
 ## Rules that must always hold
 1. The apprentice reads a sign only with a value that I gave her, or that she picked up from tablets
@@ -19,9 +22,12 @@
    sign became a letter as if it came before.
 8. A lesson typed with spaces does exactly what it does without them.
 9. Saving aside, a game that I come back to answers every line as if I had never left.
-10. However the program is stopped, my file still opens, with every tablet that was saved.
+10. However the program is stopped, my file still opens, with every tablet that was saved and that I
+    haven't discarded.
 11. Saving never destroys another file, or another sitting's tablets.
 12. Opening a file never changes it, and with no file named, none is touched until I `save`.
+13. A discard never removes a customer's tablet, or changes who is waiting.
+14. A discard that's refused changes neither the game nor its file.
 
 ## Other rules that a player would notice
 - Every game has the same language and customers, in the same order. Only the player's choices differ.
@@ -42,6 +48,16 @@
   the letter, unless the value is its picture.
 - Both pictures for a sound can become letters. `spell` uses the older one.
 - Practice counts as recorded use. A practice tablet that teaches her nothing isn't shelved.
+- `discard 2` answers only "You soak tablet 2 and reuse the clay.", even after the ending. The game is
+  then as if I had never written it, so a letter may have a later birthday, the script another name,
+  and a later tablet less worn signs.
+- `discard` takes a number as `read` does, and answers alike if it's not one number or not on the
+  shelf. A customer's tablet gets "Tablet 1 is a customer's record, so it stays on the shelf."
+- A practice tablet also stays if, without it, a later one wouldn't have been shelved, or would have
+  been read with other values. The answer names the first of those: "Tablet 2 taught Nisaba what
+  tablet 4 needs, so it stays on the shelf."
+- Failing that, it stays if a letter would be lost, and the answer names the first that `signs` lists:
+  "Tablet 3 helped make the ox a letter, so it stays on the shelf."
 - The last two customers take letters alone.
 - The script is named for its two oldest letters. Leaving early, by `quit` or the end of the input,
   shows the letters so far.
@@ -71,6 +87,7 @@
   with "Welcome back", the number of tablets, and what `look` would show.
 - The file's first line is exactly `The First Scribe shelf`, so an empty file isn't a shelf. Each
   tablet then has a line, oldest first, as `ask` would print it, with just the lessons that I gave.
+  `discard` isn't a line that a file may hold.
 - On opening, a tablet may be typed in any way that the game accepts. Windows line ends and a byte
   order mark are fine. Blank lines after the first are skipped, but count in line numbers. The next
   save writes the whole file in the game's own form.
@@ -82,12 +99,17 @@
   as it stands.
 - `save` alone, or with the name that the game's file was given, saves there. Any other name that
   exists is refused, even a folder, a broken link, or another spelling of the game's own file.
-- Once the game has a file, each tablet is saved before I'm told that it goes on the shelf.
+- Once the game has a file, each tablet is saved before I'm told that it goes on the shelf, and a
+  discarded one is gone from the file before I'm answered.
 - If saving fails, or the file's bytes aren't those that this sitting last read or wrote, the file is
   left alone, the answer ends by saying so, and play goes on. A file that was removed isn't made
-  again. The next tablet tries again, with all that's unsaved. After a failed `save`, the game keeps
-  whichever file it had.
-- With a tablet unsaved, `quit` warns me, and leaves only if the very next line is `quit` or `exit`
+  again. The next tablet or discard tries again, with all that's unsaved. After a failed `save`, the
+  game keeps whichever file it had.
+- Once a new tablet or a discard has failed to be saved, my shelf is unsaved until a save succeeds,
+  even if it's empty, or is back to what the file holds.
+- Leaving looks at the file again. If it's gone, can't be read, or isn't as this sitting last read or
+  wrote it, any tablets on my shelf are unsaved, as they are with no file. An empty shelf isn't.
+- With my shelf unsaved, `quit` warns me, and leaves only if the very next line is `quit` or `exit`
   too. The end of the input never asks. Neither tries to save.
-- On leaving with a file and no unsaved tablet, I'm told where my shelf is kept.
+- On leaving, I'm told where my shelf is kept only if it's saved, and the file is still as it was.
 - A sentence with a file's name in it is never wrapped, and shows a control character as U+FFFD.
