@@ -305,7 +305,12 @@ fn keep_one_tablet(tablet: Str, is_named_at_start: Bool) -> CommandResult {
 fn expect_honest(window: CommandResult, tablet: Str) {
   expect window.exit_code == 0 and window.stdout.contains("It goes on the shelf")
   text = read_file("mine.txt") else panic("neither window made the file")
-  expect text.lines().has(tablet) == window.stdout.ends_with(goodbye)
+  is_saved = not ["couldn't be saved", "already a file"].any(cue => window.stdout.contains(cue))
+  expect text.lines().has(tablet) == is_saved
+
+  // If the other window has added to the file since, the goodbye depends on which came first.
+  is_overtaken = is_saved and text.lines().last() != tablet
+  if not is_overtaken { expect window.stdout.ends_with(goodbye) == is_saved }
 }
 
 test "two windows that start and save at once don't lose a tablet that either saved"

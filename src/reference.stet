@@ -32,7 +32,7 @@ pub const help = """
     spell NAME           your own name, in your letters
     save NAME            keep your shelf in a new file
     save                 save to the game's file again
-    quit                 leave (it asks first if a tablet isn't saved)
+    quit                 leave (it asks first if your shelf isn't saved)
 
   Once the game has a file, every tablet is saved as it goes on the shelf. To
   come back to it, give the file's name when you start the program.

@@ -52,6 +52,14 @@ pub fn create(name: Str, game: Game) -> ShelfFile {
   ShelfFile { name, tablets_saved: game.past().size, path, seen: Snapshot { bytes } }
 }
 
+// Whether the file can be read, and is still as this sitting last read or wrote it.
+pub fn ShelfFile.is_intact(self) -> Bool {
+  claim never uses files except [files.read]
+
+  expected = @seen.bytes else return false
+  (io.read(@path, max_bytes: expected.size) == expected) catch _ { false }
+}
+
 // Replaces the whole file in one step, unless something else has changed it.
 pub fn ShelfFile.save(edit self, game: Game) {
   // It writes only over what this sitting last saw, and no tablet counts as saved until it has.

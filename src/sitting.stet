@@ -43,11 +43,19 @@ fn Sitting.save(edit self, name: Text?) -> Text {
   kept_in(new_name)
 }
 
-fn Sitting.is_saved(self) -> Bool { @game.past().size == (@file?.tablets_saved else 0) }
+// Looks at the file again, since something else may have changed or removed it.
+fn Sitting.has_unsaved_work(self) -> Bool {
+  file = @file else return not @game.past().is_empty()
+  file.tablets_saved != @game.past().size or not (@game.past().is_empty() or file.is_intact())
+}
 
 // The last words of the sitting, after a quit or at the end of the input.
 pub fn Sitting.leave(self) -> Text {
-  session.leave(@game, if @file is some(file) and @is_saved() { kept_in(file.name) } else { "" })
+  if @file is some(file) and file.tablets_saved == @game.past().size and file.is_intact() {
+    return session.leave(@game, kept_in(file.name))
+  }
+
+  session.leave(@game)
 }
 
 // Answers a line. Any tablet that it shelves is saved before the player can be told of it.
@@ -75,7 +83,7 @@ pub fn Sitting.respond(edit self, line: Str) -> Reply {
       Reply { text }
     }
     :save(name) => Reply { text: @save(name) }
-    :quit if was_warned or @is_saved() => Reply { text: @leave(), is_last: true }
+    :quit if was_warned or not @has_unsaved_work() => Reply { text: @leave(), is_last: true }
     :quit => {
       @is_warned = true
       Reply { text: "Your shelf isn't saved. Type save and a name, or quit again to leave.\n" }

@@ -160,3 +160,68 @@ test "a shelf isn't said to be kept until its last tablet is saved" {
   _ = sitting.answer(each("save", "fish=ka star=ni"))
   expect sitting.respond("quit") == goodbye
 }
+
+// The ways in which something else can spoil the game's file.
+type Mishap = removed | emptied | lengthened | recased | made_a_folder
+
+fn spoil(mishap: Mishap) {
+  text = io.read_text("mine")
+  io.remove("mine")
+  match mishap {
+    :removed => {}
+    :emptied => io.save("mine", "")
+    :lengthened => io.save("mine", "{text}\n")
+    :recased => io.save("mine", text.upper_ascii())
+    :made_a_folder => io.make_folders("mine")
+  }
+}
+
+test "leaving looks at the file again, and doesn't write to it" {
+  var sitting = sit_down()
+  _ = sitting.answer("ox")
+  if each(false, true) { sitting = sit_down() }
+  spoil(each(Mishap.all))
+  before = copy Fs.files
+  expect sitting.leave() == plain_goodbye.text
+  expect sitting.respond("quit") == warning
+  expect sitting.respond("quit") == plain_goodbye
+  expect Fs.files == before
+}
+
+test "an empty shelf whose file was spoiled has nothing to lose, but isn't said to be kept" {
+  var sitting = sit_down()
+  spoil(each(Mishap.all))
+  expect sitting.respond("quit") == plain_goodbye
+}
+
+test "a shelf whose file was removed is kept again under a new name, or if the file comes back" {
+  var sitting = Sitting.new()
+  _ = sitting.answer("ox")
+  _ = sitting.answer("save first")
+  io.rename("first", "moved")
+  expect sitting.respond("quit") == warning
+  if each(false, true) {
+    _ = sitting.answer("save mine")
+    expect sitting.respond("quit") == goodbye
+  } else {
+    io.rename("moved", "first")
+    expect sitting.answer("quit").starts_with("Your shelf is kept in first.\n")
+  }
+}
+
+test "a failed save with nothing new to save leaves my shelf kept" {
+  var sitting = sit_down()
+  _ = sitting.answer("ox")
+  Fs.free_bytes = 0
+  expect sitting.answer("save") == complaint
+  expect sitting.respond("quit") == goodbye
+}
+
+test "once a second window has added to the file, only that one says that its shelf is kept" {
+  var first = sit_down()
+  _ = first.answer("ox")
+  var second = sit_down()
+  _ = second.answer("practice seed jar=t ox=a")
+  expect first.respond("quit") == warning and first.respond("quit") == plain_goodbye
+  expect second.respond("quit") == goodbye
+}
