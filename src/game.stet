@@ -276,6 +276,43 @@ pub fn Game.accepts(self, move: Move) -> Bool {
   trial.play(move)
 }
 
+// The game that these moves make, as far as the first whose tablet doesn't go on the shelf.
+pub fn Game.made_by(moves: [Move]) -> Game {
+  var game = Game.new()
+  for move in moves {
+    if not game.play(move) { break }
+  }
+
+  game
+}
+
+// Why a tablet can't be discarded.
+pub type ReasonToKeep =
+  | customers_record
+  | needed_by(Int)  // The tablet at this place wouldn't have been shelved, or not as it was read.
+  | made_letter(Sign)
+
+// Takes a practice tablet off the shelf. The others are written again without it, just as they will
+// be when the game's file is next opened, and each has to come out as it did the first time.
+pub fn Game.discard(edit self, at: Int) {
+  require 0 <= at < @past().size
+
+  if @customer_of(at) is not none { fail ReasonToKeep.customers_record }
+  moves = @moves()
+  rest = Game.made_by(moves[..at] + moves[at + 1..])
+  for later in at + 1..@past().size {
+    if rest.past().get(later - 1) != @past()[later] { fail ReasonToKeep.needed_by(later) }
+  }
+
+  for sign in Sign.all {
+    if is_letter(@past(), sign) and not is_letter(rest.past(), sign) {
+      fail ReasonToKeep.made_letter(sign)
+    }
+  }
+
+  self = rest
+}
+
 fn has_every_sound(customer: Customer) -> Bool {
   customer.needs_letters and sounds.bytes.all(sound => customer.wants.sounds.has(sound))
 }

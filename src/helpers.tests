@@ -59,6 +59,14 @@ pub fn game_after(served: Size) -> Game {
   game
 }
 
+// The game once these lines have each put a tablet on the shelf.
+pub fn game_of(lines: [Str]) -> Game {
+  var game = Game.new()
+  for line in lines { _ = session.respond(edit game, line) }
+  if game.past().size != lines.size { panic("a tablet wasn't shelved") }
+  game
+}
+
 // The game's own answer to a line, with no file in play.
 pub fn answer_to(edit game: Game, line: Str) -> Text {
   match session.respond(edit game, line) {

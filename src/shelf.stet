@@ -13,7 +13,7 @@ pub type Shelf { pub readonly tablets: List<Tablet> = [] }
   claim every at, tablet in @tablets {
     is_fair_reading(@tablets[..at], tablet.marks, tablet.reading)
   }
-  // No tablet is ever changed or taken away.
+  // No tablet is ever changed or taken away. A discard fills a new shelf with the others.
   claim every method {
     @tablets.size >= (old @tablets).size and @tablets[..(old @tablets).size] == old @tablets
   }
