@@ -7,7 +7,8 @@ import ./shelf_text
 
 pub type ShelfFile {
   pub readonly name: Text,  // This is as the player gave it.
-  pub readonly tablets_saved: Int,
+  // This is none from when a change fails to be saved until a save works.
+  pub readonly saved: Game?,
   path: Path,
   seen: Snapshot,  // What this sitting last read from the file, or wrote to it.
 }
@@ -31,14 +32,14 @@ pub fn open(name: Str, path: Path) -> (ShelfFile, Game) {
   create_if_missing(path)
   bytes = io.read(path)
   game = shelf_text.decode(bytes.utf8_lossy())
-  (ShelfFile { name, tablets_saved: game.past().size, path, seen: Snapshot { bytes } }, game)
+  (ShelfFile { name, saved: game, path, seen: Snapshot { bytes } }, game)
 }
 
 // Writes the game to a new file. Fails with `exists` if anything has that name.
 pub fn create(name: Str, game: Game) -> ShelfFile {
   claim never uses files except [files.read, io.save_new]
   claim if succeeds {
-    result.tablets_saved == game.past().size
+    result.saved == game
       and any io.save_new(_, written, _) returned _ { written == shelf_text.encode(game).bytes }
   }
 
@@ -49,7 +50,7 @@ pub fn create(name: Str, game: Game) -> ShelfFile {
   if io.exists(path) { fail io.error(path, :exists) }
   bytes = shelf_text.encode(game).into_bytes()
   io.save_new(path, bytes)
-  ShelfFile { name, tablets_saved: game.past().size, path, seen: Snapshot { bytes } }
+  ShelfFile { name, saved: game, path, seen: Snapshot { bytes } }
 }
 
 // Whether the file can be read, and is still as this sitting last read or wrote it.
@@ -62,15 +63,16 @@ pub fn ShelfFile.is_intact(self) -> Bool {
 
 // Replaces the whole file in one step, unless something else has changed it.
 pub fn ShelfFile.save(edit self, game: Game) {
-  // It writes only over what this sitting last saw, and no tablet counts as saved until it has.
+  // It writes only over what this sitting last saw, and no change counts as saved until it has.
   claim never uses files except [files.read, Snapshot.replace_if_unchanged]
   claim before Snapshot.replace_if_unchanged(expected, _, written, _) {
     expected.bytes == (old @seen).bytes and written == shelf_text.encode(game).bytes
   }
 
   claim if succeeds { Snapshot.replace_if_unchanged returned _ }
-  claim @tablets_saved == if succeeds { game.past().size } else { old @tablets_saved }
+  claim if succeeds or old @saved == game { @saved == game } else { @saved is none }
 
+  if @saved != game { @saved = none }
   bytes = shelf_text.encode(game).into_bytes()
   @seen.replace_if_unchanged(@path, bytes) catch e {
     // The last sync can fail with the new bytes already in place. They're still our own, so they
@@ -80,5 +82,5 @@ pub fn ShelfFile.save(edit self, game: Game) {
   }
 
   @seen = Snapshot { bytes }
-  @tablets_saved = game.past().size
+  @saved = game
 }

@@ -46,12 +46,12 @@ fn Sitting.save(edit self, name: Text?) -> Text {
 // Looks at the file again, since something else may have changed or removed it.
 fn Sitting.has_unsaved_work(self) -> Bool {
   file = @file else return not @game.past().is_empty()
-  file.tablets_saved != @game.past().size or not (@game.past().is_empty() or file.is_intact())
+  file.saved != @game or not (@game.past().is_empty() or file.is_intact())
 }
 
 // The last words of the sitting, after a quit or at the end of the input.
 pub fn Sitting.leave(self) -> Text {
-  if @file is some(file) and file.tablets_saved == @game.past().size and file.is_intact() {
+  if @file is some(file) and file.saved == @game and file.is_intact() {
     return session.leave(@game, kept_in(file.name))
   }
 
@@ -62,12 +62,12 @@ pub fn Sitting.leave(self) -> Text {
 pub fn Sitting.respond(edit self, line: Str) -> Reply {
   // Once the game has a file, a new tablet is either saved, or the answer ends by saying it isn't.
   claim if (old @file) is some(file) and @game != old @game {
-    @file?.tablets_saved == @game.past().size or result.text.ends_with(not_saved(file.name))
+    @file?.saved == @game or result.text.ends_with(not_saved(file.name))
   }
 
   // It takes two quits in a row to leave a tablet unsaved.
   claim if result.is_last and not old @is_warned {
-    @game.past().is_empty() or @file?.tablets_saved == @game.past().size
+    @game.past().is_empty() or @file?.saved == @game
   }
 
   claim if result.is_last or @is_warned { last session.respond returned :quit }
