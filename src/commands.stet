@@ -13,6 +13,7 @@ pub type Command =
   | words
   | tablets
   | reread(Int)
+  | discard(Int)
   | script
   | story(Sign)
   | spell(Text)
@@ -116,6 +117,8 @@ pub fn parse(line: Str) -> Command {
     ["tablets"] => :tablets
     ["read", digits] if digits.to_int() is some(number) => :reread(number)
     ["read", ..] => fail Mistake.usage("read 2")
+    ["discard", digits] if digits.to_int() is some(number) => :discard(number)
+    ["discard", ..] => fail Mistake.usage("discard 2")
     ["script"] => :script
     ["spell"] => fail Mistake.usage("spell Ada")
     ["spell", ..] => :spell(typed[1..].join(" "))

@@ -9,6 +9,7 @@ expect parse("write cat") fails :unknown_sign("cat")
 expect parse("write =") fails :incomplete_lesson
 expect parse("read 12") == Command.reread(12)
 expect parse("read 99999999999999999999") fails :usage(_)
+expect parse(" DISCARD  12 ") == Command.discard(12)
 expect parse("story owl") == Command.story(:owl)
 expect parse("spell Ada  Mae") == Command.spell("ada mae")
 expect parse(" Save ") == Command.save(none)

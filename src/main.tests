@@ -208,6 +208,35 @@ test "each tablet is saved with no extra words, and I go on as if I had never le
   })
 }
 
+test "tablets that I discard are still gone when I come back" with scenarios {
+  with_program(() => {
+    write_file(
+      "mine.txt",
+      """
+        The First Scribe shelf
+        write ox
+        practice seed jar=t ox=a
+        write fish=ka star=ni
+        practice boat boat=ba
+        write woman=ma star=ni
+
+        """,
+    )
+
+    expect run_command("mine.txt", input: "discard 4\ndiscard 2\nquit\n").stdout.ends_with(
+      "> discard 4\n\nYou soak tablet 4 and reuse the clay.\n\n"
+        + "> discard 2\n\nYou soak tablet 2 and reuse the clay.\n\n> quit\n\n{goodbye}\n"
+    )
+
+    output = run_command("mine.txt", input: "discard 2\n").stdout
+    expect output.contains("Your shelf holds 3 tablets.")
+    expect output.contains("  Noticed   fish=ka woman=ma\n  Adopted   star=ni\n")
+    expect output.ends_with("a customer's record, so it stays on the shelf.\n\n{goodbye}")
+    expect read_file("mine.txt")
+      == "{heading}write ox\nwrite fish=ka star=ni\nwrite woman=ma star=ni\n"
+  })
+}
+
 // Types the lines into a new game, and expects each answer to end as it's given here.
 fn expect_dialogue(turns: [(Str, Str)]) {
   run = run_command("", input: turns.map(((line, _)) => "{line}\n").join(""))

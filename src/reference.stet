@@ -27,6 +27,7 @@ pub const help = """
     words                the village's language
     tablets              what is on the shelf
     read NUMBER          have her read an old tablet
+    discard NUMBER       throw out a practice tablet, and what it taught her
     story SIGN           one sign's life so far
     script               your letters, and the life of each
     spell NAME           your own name, in your letters
@@ -34,7 +35,9 @@ pub const help = """
     save                 save to the game's file again
     quit                 leave (it asks first if your shelf isn't saved)
 
-  Once the game has a file, every tablet is saved as it goes on the shelf. To
+  A practice tablet has to stay while a later tablet or a letter needs it.
+
+  Once the game has a file, every new tablet and every discard is saved. To
   come back to it, give the file's name when you start the program.
 
   """

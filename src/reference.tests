@@ -11,3 +11,4 @@ test "the list of signs shows how far each use has come" {
 
 expect sign_list(Game.new()).lines().size == 6
 expect help.contains("save NAME") and help.contains("come back to it")
+expect help.contains("discard NUMBER")

@@ -65,6 +65,21 @@ fn practice(edit game: Game, word: Word, marks: [Mark]) -> Text {
   }
 }
 
+fn discard(edit game: Game, number: Int) -> Text {
+  if not (1 <= number <= game.past().size) { return archive.no_such_tablet(number) }
+  game.discard(number - 1) catch reason {
+    why = match reason {
+      :customers_record => "is a customer's record"
+      :needed_by(later) => "taught Nisaba what tablet {later + 1} needs"
+      :made_letter(sign) => "helped make the {sign.name} a letter"
+    }
+
+    return "Tablet {number} {why}, so it stays on the shelf.\n"
+  }
+
+  "You soak tablet {number} and reuse the clay.\n"
+}
+
 fn ask(game: Game) -> Text {
   claim succeeds == (game.customer() is not none)
   claim never panics except ["deep recursion"]
@@ -96,6 +111,7 @@ fn carry_out(edit game: Game, command: Command) -> Response {
     :words => reference.vocabulary()
     :tablets => archive.catalog(game)
     :reread(number) => archive.reread(game, number)
+    :discard(number) => discard(edit game, number)
     :script => biography.script(game)
     :story(sign) => {
       if not game.signs().has(sign) { fail Refusal.not_drawn_yet(sign) }

@@ -1,4 +1,4 @@
-import ./helpers { answer_to, game_after }
+import ./helpers { answer_to, game_after, game_of }
 
 // The answer to a line after this many customers, with its lines joined by spaces.
 fn answer(served: Size, line: Str) -> Text {
@@ -121,4 +121,52 @@ test "the player ends with each letter's biography, even by leaving early" {
   expect answer(11, "quit").count("It became a letter in") == 3
   expect answer(each(0, 21), "quit") == "You put down the reed."
   expect answer(0, "story moon") == "You haven't learned to draw the moon yet."
+}
+
+test "a discarded tablet is forgotten, later ones move down, and its word can be practiced again" {
+  var game = game_of(["write ox", "practice seed jar=t ox=a", "write fish=ka star=ni"])
+  expect answer_to(edit game, "discard 2") == "You soak tablet 2 and reuse the clay.\n"
+  expect answer_to(edit game, "tablets")
+    .starts_with("1  alu (ox)  for the herder\n2  Kani      for the ferrywoman\nType")
+  expect answer_to(edit game, "read 2").starts_with("Tablet 2, written for the ferrywoman:")
+  expect answer_to(edit game, "look").contains("\n  Noticed   fish=ka star=ni\n")
+  expect answer_to(edit game, "story jar").ends_with("It hasn't been on a tablet yet.\n")
+  expect answer_to(edit game, "practice seed jar=t ox=a").contains("tablet 3.\n  . She notices")
+}
+
+test "a use that she adopted from a discarded tablet needs its lesson again" {
+  var game = game_of(["write ox", "write fish=ka star=ni", "practice goat star=ni woman=ma"])
+  expect answer_to(edit game, "discard 3") == "You soak tablet 3 and reuse the clay.\n"
+  expect answer_to(edit game, "signs").contains("star   ni    sky     picture, ni? (1 of 2)\n")
+  expect answer_to(edit game, "write woman=ma star").contains("ma... a picture of the star...")
+}
+
+test "a discard that's refused says why" {
+  expect answer(0, "discard 1") == "There's no tablet 1 on the shelf."
+  expect answer(1, "discard 1") == "Tablet 1 is a customer's record, so it stays on the shelf."
+  number = each(0, 2, 9, -1, Int.min_value(), Int.max_value())
+  expect answer(1, "discard {number}") == "There's no tablet {number} on the shelf."
+}
+
+test "discard takes one number" {
+  rest = each("", "ox", "1 2", "1.0", "= 1", "99999999999999999999")
+  expect answer(1, "discard {rest}") == "Type it like this: discard 2"
+}
+
+test "a tablet that a later one or a letter needs says which" {
+  var game =
+    game_of(["practice seed jar=t ox=a", "practice woman woman=m ox=a", "practice snake star=n ox"])
+
+  expect answer_to(edit game, "discard 1")
+    == "Tablet 1 taught Nisaba what tablet 3 needs, so it stays on the shelf.\n"
+  expect answer_to(edit game, "discard 3")
+    == "Tablet 3 helped make the ox a letter, so it stays on the shelf.\n"
+}
+
+test "a discard works after the ending, which isn't told again" {
+  var game = game_after(21)
+  expect answer_to(edit game, "practice mouth mouth=sa").contains("tablet 22.")
+  expect answer_to(edit game, "discard 22") == "You soak tablet 22 and reuse the clay.\n"
+  expect answer_to(edit game, "discard 21").starts_with("Tablet 21 is a customer's record")
+  expect game == game_after(21)
 }

@@ -53,6 +53,13 @@ test "no other command can be on a shelf" {
   expect complaint(1, line) == `this isn't a tablet, such as "write fish=ka star=ni"`
 }
 
+test "a discard can't be on a shelf" {
+  expect decode("{heading}\npractice seed jar=t ox=a\ndiscard 1\n") fails BadLine {
+    number: 3,
+    flaw: :not_a_tablet,
+  }
+}
+
 test "each tablet has to earn its place again" {
   expect complaint(0, each("moon", "practice moon moon"))
     == "you haven't learned to draw the moon by then"

@@ -58,9 +58,9 @@ pub fn Sitting.leave(self) -> Text {
   session.leave(@game)
 }
 
-// Answers a line. Any tablet that it shelves is saved before the player can be told of it.
+// Answers a line. Any change to the shelf is saved before the player can be told of it.
 pub fn Sitting.respond(edit self, line: Str) -> Reply {
-  // Once the game has a file, a new tablet is either saved, or the answer ends by saying it isn't.
+  // Once the game has a file, a change is either saved, or the answer ends by saying it isn't.
   claim if (old @file) is some(file) and @game != old @game {
     @file?.saved == @game or result.text.ends_with(not_saved(file.name))
   }
@@ -76,7 +76,7 @@ pub fn Sitting.respond(edit self, line: Str) -> Reply {
   shelved = @game.past().size
   match session.respond(edit @game, line) {
     :say(text) => {
-      if @game.past().size > shelved and edit @file is some(file) {
+      if @game.past().size != shelved and edit @file is some(file) {
         file.save(@game) catch _ { return Reply { text: text + not_saved(file.name) } }
       }
 

@@ -225,3 +225,65 @@ test "once a second window has added to the file, only that one says that its sh
   expect first.respond("quit") == warning and first.respond("quit") == plain_goodbye
   expect second.respond("quit") == goodbye
 }
+
+const seed = "practice seed jar=t ox=a"
+const soaked = "You soak tablet 1 and reuse the clay.\n"
+
+test "with no file, quit just leaves once the last tablet is discarded" {
+  var sitting = Sitting.new()
+  _ = sitting.answer(seed)
+  expect sitting.answer("DISCARD 1") == soaked
+  expect sitting.respond("quit") == plain_goodbye and Fs.files.is_empty()
+}
+
+test "a discarded tablet's line is gone from the file by the time that I'm answered" {
+  var sitting = sit_down()
+  for line in [seed, "ox"] { _ = sitting.answer(line) }
+  expect sitting.answer("discard 1") == soaked
+  expect io.read_text("mine") == "{heading}write ox\n"
+  expect sitting.respond("quit") == goodbye
+}
+
+test "a discard that's refused leaves the game alone, and even a file that was typed by hand" {
+  text = "{heading}\n OX\n{seed}\npractice woman woman=m ox=a\npractice snake star=n ox"
+  io.save("mine", text)
+  var sitting = sit_down()
+  _ = sitting.answer("discard {each("", "0", "1", "2", "4", "5")}")
+  expect sitting.game == sit_down().game and io.read_text("mine") == text
+}
+
+test "after a discard fails to be saved, even an empty shelf is unsaved until a save works" {
+  var sitting = sit_down()
+  _ = sitting.answer(seed)
+  Fs.free_bytes = 0
+  expect sitting.answer("discard 1") == soaked + complaint
+  Fs.free_bytes = 1_000_000
+  expect sitting.answer("discard 1") == "There's no tablet 1 on the shelf.\n"
+  expect io.read_text("mine") == "{heading}{seed}\n"
+  expect sitting.leave() == plain_goodbye.text and sitting.respond("quit") == warning
+  _ = sitting.answer(each("save", "ox"))
+  expect not io.read_text("mine").contains(seed) and sitting.respond("quit") == goodbye
+}
+
+test "a shelf stays unsaved when it's back to the size of its file, or to the same tablets" {
+  var sitting = sit_down()
+  _ = sitting.answer(seed)
+  Fs.free_bytes = 0
+  for line in ["discard 1", each("ox", seed)] { expect sitting.answer(line).ends_with(complaint) }
+  expect sitting.respond("quit") == warning and sitting.respond("quit") == plain_goodbye
+}
+
+test "a discard leaves a second window's tablets alone, and isn't undone by that window" {
+  var first = sit_down()
+  _ = first.answer(seed)
+  var second = sit_down()
+  if each(false, true) {
+    _ = second.answer("ox")
+    expect first.answer("discard 1") == soaked + complaint
+    expect io.read_text("mine") == "{heading}{seed}\nwrite ox\n"
+  } else {
+    expect first.answer("discard 1") == soaked
+    expect second.answer("ox").ends_with(complaint)
+    expect io.read_text("mine") == heading
+  }
+}
