@@ -325,6 +325,21 @@ test "however it's stopped, my file still opens, with every tablet that was save
   })
 }
 
+test "however a discard is stopped, my file opens, and has lost that tablet or none"
+    with scenarios {
+  with_program(() => {
+    before = heading + eight_tablets
+    after = before.replace("practice seed jar=t ox=a\n", "")
+    write_file("mine.txt", before)
+    run = simulate(() => run_command("mine.txt", input: "discard 3\n"))
+    power_loss()
+    expect run_command("mine.txt").exit_code == 0
+    is_promised = run.stdout.contains("reuse the clay.\n\n") or run.stdout.contains("is kept in")
+    text = read_file("mine.txt")
+    expect text == after or (text == before and not is_promised)
+  })
+}
+
 fn keep_one_tablet(tablet: Str, is_named_at_start: Bool) -> CommandResult {
   if is_named_at_start { return run_command("mine.txt", input: tablet) }
   run_command("", input: "{tablet}\nsave mine.txt")
@@ -360,5 +375,30 @@ test "two windows that start and save at once don't lose a tablet that either sa
     expect_honest(first, mine)
     if second is some(other) { expect_honest(other, theirs) }
     expect run_command("mine.txt").stdout.contains("Welcome back.")
+  })
+}
+
+test "when one window discards as another writes, the file has just the changes that were saved"
+    with scenarios {
+  set_time_limit(120s)
+  (is_discard_first, operation) = (each(true, false), each(1..=40))
+  with_program(() => {
+    seed = "practice seed jar=t ox=a\n"
+    write_file("mine.txt", heading + seed)
+    (first, second) = sim.pause_at_file_operation(
+      operation,
+      5s,
+      () => run_command("mine.txt", input: if is_discard_first { "discard 1" } else { "ox" }),
+      _ => run_command("mine.txt", input: if is_discard_first { "ox" } else { "discard 1" }),
+    )
+
+    if operation == 40 { expect second is none }  // So no operation was left out.
+    windows = [some(first), second].filter_map(window => window?.stdout)
+    saved = windows.filter(output => not output.contains("couldn't be saved"))
+    expect not saved.is_empty()
+    expect read_file("mine.txt")
+      == heading
+        + (if saved.any(output => output.contains("You soak")) { "" } else { seed })
+        + (if saved.any(output => output.contains("It goes on")) { "write ox\n" } else { "" })
   })
 }

@@ -131,3 +131,27 @@ pub fn Model.practice(edit self, marks: [Mark], word: Word) -> Verdict {
   @shelve(marks, reading, none)
   :shelved
 }
+
+// What stops a discard. The number is a later tablet's.
+pub type Obstacle = customer | later_tablet(Int) | letter(Sign)
+
+// Starts a new diary, as if the tablet had never been written, unless something stops that.
+pub fn Model.discard(edit self, number: Int) -> Obstacle? {
+  if @shelf[number - 1].customer is not none { return :customer }
+  var diary = Model {}
+  for at, entry in @shelf {
+    if at + 1 == number { continue }
+    if diary.read(entry.marks) != :understood(entry.reading) { return :later_tablet(at + 1) }
+    verdict = match entry.customer {
+      some(_) => diary.serve(entry.marks)
+      none => diary.practice(entry.marks, entry.reading.word)
+    }
+
+    if verdict != :shelved { return :later_tablet(at + 1) }
+  }
+
+  lost = Sign.all.first_where(sign => @letters.has(sign) and not diary.letters.has(sign))
+  if lost is some(sign) { return :letter(sign) }
+  self = diary
+  none
+}

@@ -185,3 +185,54 @@ test "the example under a request serves the customer, whatever was practiced fi
     expect_same_pages(edit game, model)
   }
 }
+
+// Returns whether the tablet was discarded.
+fn expect_same_discard(edit game: Game, edit model: Model, number: Int) -> Bool {
+  before = copy game
+  obstacle = model.discard(number)
+  stays = "so it stays on the shelf.\n"
+  expect answer_to(edit game, "discard {number}") == match obstacle {
+    none => "You soak tablet {number} and reuse the clay.\n"
+    some(:customer) => "Tablet {number} is a customer's record, {stays}"
+    some(:later_tablet(later)) => "Tablet {number} taught Nisaba what tablet {later} needs, {stays}"
+    some(:letter(sign)) => "Tablet {number} helped make the {sign.name} a letter, {stays}"
+  }
+
+  if obstacle is not none {
+    expect game == before
+    return false
+  }
+
+  var lines = shelf_text.encode(before).lines().map(line => "{line}\n")
+  _ = lines.remove(number)
+  expect shelf_text.encode(game) == lines.join("") and shelf_text.decode(lines.join("")) == game
+  expect game.customer() == before.customer()
+  true
+}
+
+test "a random game with discards goes as the model says, and its text still gives it back" {
+  set_time_limit(120s)
+  var game = Game.new(), model = Model {}, rng = random.new(each(0..6))
+  var discarded = 0, turns_after_ending = 0
+  practice_in_ten = each(5, 8)
+  while turns_after_ending < 40 {
+    line = random_line(edit rng, edit game, model, practice_in_ten)
+    expect_same_turn(edit game, edit model, line)
+    if not model.shelf.is_empty() and rng.below(4) == 0 {
+      number = 1 + rng.below(model.shelf.size)
+      if expect_same_discard(edit game, edit model, number) {
+        discarded += 1
+        if discarded % 4 == 1 { expect_same_pages(edit game, model) }
+      }
+    }
+
+    if model.served == customers.size { turns_after_ending += 1 }
+  }
+
+  for number in reverse 1..=model.shelf.size {
+    _ = expect_same_discard(edit game, edit model, number)
+  }
+
+  expect discarded > 0
+  expect_same_pages(edit game, model)
+}

@@ -31,6 +31,14 @@ while read -r tablet; do echo "$tablet" | "$PROGRAM" mine.txt > out; done < "$wa
 { echo 'The First Scribe shelf'; sed 's/^/write /' "$walkthrough"; } | cmp - mine.txt
 grep -q 'Your script is called the SIALU' out
 
+# A long sitting of practice and discards leaves a finished game's file as it was.
+cp mine.txt tidy.txt
+{ yes 'practice mouth mouth=sa;discard 21;discard 22' | head -n 200 | tr ';' '\n'; echo quit; } |
+  "$PROGRAM" tidy.txt > out
+test "$(grep -c 'You soak tablet 22' out)" = 200
+grep -q 'Your shelf is kept in tidy.txt' out
+cmp mine.txt tidy.txt
+
 # A very long file opens and isn't changed, and a slip at its end is found by its line.
 { cat mine.txt; yes '' | head -n 1000000; } > long.txt
 cp long.txt before.txt
