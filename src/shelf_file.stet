@@ -58,7 +58,11 @@ pub fn ShelfFile.is_intact(self) -> Bool {
   claim never uses files except [files.read]
 
   expected = @seen.bytes else return false
-  (io.read(@path, max_bytes: expected.size) == expected) catch _ { false }
+
+  // A pipe keeps nothing, and reading one could wait forever.
+  (io.stat(@path)?.kind == :file and io.read(@path, max_bytes: expected.size) == expected) catch _ {
+    false
+  }
 }
 
 // Replaces the whole file in one step, unless something else has changed it.

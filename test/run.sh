@@ -51,6 +51,14 @@ test "$status" = 1
 test ! -s out
 grep -q 'long.txt: line 1000023: ' err
 
+# Leaving doesn't wait on a shelf that came through a named pipe, or say that it's kept there.
+mkfifo pipe
+timeout 20 sh -c 'cat mine.txt > pipe' &
+printf 'quit\nquit\n' | timeout 20 "$PROGRAM" pipe > out
+wait
+grep -q "Your shelf isn't saved" out
+test "$(grep -c 'is kept in' out)" = 0
+
 # A name may lead anywhere, and one that no file can have is only a failed save.
 mkdir games
 { echo "save $PWD/games/a"; echo 'save games/../b'; echo "save $(yes x | head -n 50000 | tr -d '\n')"; echo ox; } |
