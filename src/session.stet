@@ -7,7 +7,7 @@ import ./biography
 import ./commands { Command, Mistake, as_line }
 import ./conventions { Mark }
 import ./customers { first_signs }
-import ./game { Game, Refusal }
+import ./game { Game, Refusal, drops_practice }
 import ./language { Word }
 import ./narration
 import ./prose { listing, paragraph }
@@ -159,9 +159,13 @@ fn explain_refusal(refusal: Refusal) -> Text {
 }
 
 pub fn respond(edit game: Game, line: Str) -> Response {
-  // Whatever is typed, the old tablets stay as they were, and at most one is added.
-  claim (old game).past().is_prefix_of(game.past())
-  claim game == old game or game.past().size == (old game).past().size + 1
+  // Unless the line is a discard, the old tablets stay as they were, and at most one is added.
+  claim if commands.parse(line) returns :discard(number) {
+    result is :say(_) and (game == old game or drops_practice(old game, game, number - 1))
+  } else {
+    (old game).past().is_prefix_of(game.past())
+      and (game == old game or game.past().size == (old game).past().size + 1)
+  }
 
   command = commands.parse(line) catch mistake {
     return :say(paragraph(printf.replace_control_chars(explain_mistake(mistake))))

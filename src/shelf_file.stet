@@ -56,6 +56,9 @@ pub fn create(name: Str, game: Game) -> ShelfFile {
 // Whether the file can be read, and is still as this sitting last read or wrote it.
 pub fn ShelfFile.is_intact(self) -> Bool {
   claim never uses files except [files.read]
+  claim if result {
+    any io.read(_, _) returned found { @seen.bytes == found }
+  }
 
   expected = @seen.bytes else return false
 

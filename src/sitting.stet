@@ -51,6 +51,8 @@ fn Sitting.has_unsaved_work(self) -> Bool {
 
 // The last words of the sitting, after a quit or at the end of the input.
 pub fn Sitting.leave(self) -> Text {
+  claim before kept_in(_) { @file?.saved == @game and ShelfFile.is_intact returned true }
+
   if @file is some(file) and file.saved == @game and file.is_intact() {
     return session.leave(@game, kept_in(file.name))
   }
@@ -65,9 +67,22 @@ pub fn Sitting.respond(edit self, line: Str) -> Reply {
     @file?.saved == @game or result.text.ends_with(not_saved(file.name))
   }
 
-  // It takes two quits in a row to leave a tablet unsaved.
+  // Apart from a save, a line that leaves the game alone, as a refused discard does, writes
+  // nothing.
+  claim never uses files except [files.read, ShelfFile.save, shelf_file.create]
+  claim before ShelfFile.save(_, written) {
+    written != old @game or last session.respond returned :save(_)
+  }
+
+  claim before shelf_file.create(_, _) { last session.respond returned :save(_) }
+
+  // It takes two quits in a row to leave a change unsaved, or tablets whose file has been spoiled.
   claim if result.is_last and not old @is_warned {
-    @game.past().is_empty() or @file?.saved == @game
+    if @file is some(file) { file.saved == @game } else { @game.past().is_empty() }
+  }
+
+  claim if result.is_last and not old @is_warned and not @game.past().is_empty() {
+    ShelfFile.is_intact returned true
   }
 
   claim if result.is_last or @is_warned { last session.respond returned :quit }
