@@ -401,10 +401,7 @@ proof fn rising_lists_are_equal(a: [Int], b: [Int]) {
   require every place in b { a.has(place) }
   claim a == b
 
-  if a.size > 0 and b.size > 0 {
-    prove a[a.size - 1] == b[b.size - 1]
-    rising_lists_are_equal(a[..a.size - 1], b[..b.size - 1])
-  }
+  if a.size > 0 and b.size > 0 { rising_lists_are_equal(a[..a.size - 1], b[..b.size - 1]) }
 }
 
 fn has_every_sound(customer: Customer) -> Bool {
