@@ -35,16 +35,20 @@ When a first sound has worked in three, the sign shrinks to a letter and loses i
 Two pictures begin with each of the ten sounds, and you choose which to wear down. `read 2` takes an
 old tablet off the shelf, `script` tells your letters' lives, and `spell Ada` writes a name in them.
 
+`discard 2` throws out practice tablet 2. Later tablets move down a number, and Nisaba forgets what it
+taught her, as if you had never written it. A customer's tablet always stays. So does a practice
+tablet that a later tablet needs, or that a letter needs as one of its three words.
+
 ## Keeping your shelf
 Name a file when you start, and you can stop anywhere and come back to it, even after the ending:
 
     tmp/main my-shelf
 
-A missing file is created, and each tablet is saved as it goes on the shelf. If you started without
+A missing file is created, and each new tablet or discard is saved at once. If you started without
 one, no file is touched until you type `save my-shelf`, and that's the game's file from then on.
 `save` never takes over a file that's already there. If saving fails, or a second window has changed
-the file, you're told, and can `save` under another name. `quit` asks before it leaves a tablet
-unsaved.
+the file, you're told, and can `save` under another name. `quit` looks at the file again, and asks
+first if your shelf isn't saved there.
 
 The file is plain text, with a line for each tablet:
 
@@ -73,10 +77,18 @@ Writing:
 - Any other tablet serves the customer exactly when she reads it as their word, and then the next
   customer comes. In practice it's shelved exactly when she reads it as meant and it teaches her
   something, and it serves nobody.
-- A tablet that's refused or misread changes nothing, and no line that you type changes or removes an
-  earlier one.
+- A tablet that's refused or misread changes nothing, and no line that you type but a discard changes
+  or removes an earlier one.
 - Read again under the conventions of its own day, every shelved tablet gives the same word, with
   the same values.
+
+Discarding:
+- A discard never removes a customer's tablet, or changes who is waiting. It removes just the tablet
+  that you named. Each other keeps its signs, its reading and its customer, and every letter stays a
+  letter. The game is then the one that your other moves make from the start. Those moves are made
+  again at each discard, which is refused if a tablet comes out differently or a letter is lost.
+- A discard that's refused changes nothing and writes no file. A tablet on the shelf is refused only
+  if it's a customer's, if another wouldn't come out the same without it, or if a letter needs it.
 
 Finishing:
 - You can't get stuck. From any state of the game, following her advice serves everyone who is left.
@@ -94,15 +106,17 @@ Finishing:
 
 Saving:
 - A game's moves are all that has to be kept. Whatever line you type, either the game doesn't change,
-  or it gains one move, which gives the very same game when it's made again. That the file's text
-  gives those moves back is only tested.
+  or it gains one move, which gives the very same game when it's made again, or it loses one, and the
+  rest make that game. That the file's text gives those moves back is only tested.
 - The program writes files only by two library calls: one refuses a name that's taken, and the other
-  a file that doesn't hold what's expected. Opening writes only where there's no file. Tablets
-  count as saved only once the write of the game's text has succeeded. That a save goes to the right
+  a file that doesn't hold what's expected. Opening writes only where there's no file. A change
+  counts as saved only once the write of the game's text has succeeded. That a save goes to the right
   file, and expects just what the sitting last read or wrote there, is only tested.
-- Once the game has a file, a new tablet is either saved before its answer is ready, or the answer
-  ends by saying that it couldn't be. With a tablet unsaved, only a second `quit` in a row leaves,
-  apart from the end of the input.
+- Once the game has a file, a new tablet or a discard is either saved before its answer is ready, or
+  the answer ends by saying that it couldn't be. With your shelf unsaved, only a second `quit` in a
+  row leaves, apart from the end of the input.
+- Leaving says where your shelf is kept, or a first `quit` leaves a shelf with tablets, only once a
+  file has been read again and found as expected. That it's the right file is only tested.
 
 No proof is about how a typed line is parsed, that it reaches the right rule, or the wording of
 what's printed. They take the tables of words, signs and customers as given, and suppose that memory
@@ -116,6 +130,7 @@ The rest is proved only for calls that return.
   `script`, `signs` and `quit`. The model borrows the game's drawings of signs, and its wording of a
   word and of her speech, which have examples of their own. The wording of a refusal has only
   examples.
+- The answers to `discard`, and the pages after one, in a dozen more random games against the model.
 - The parsing of commands, and that her advice and a request's example work as they're printed.
 - That spaces around a lesson's `=` make no difference, on generated lines, both right and wrong.
 - That what you're told to try after a misreading would help.
@@ -125,7 +140,7 @@ The rest is proved only for calls that return.
 - That a file gives back the game that was saved, after every tablet of a dozen random games, and
   that a file with a bad line is refused by that line's number.
 - That the file still opens, with every tablet that was saved, after a kill, a power cut or a disk
-  failure at each step of a save, and that two windows lose none of each other's saved tablets.
-  Windows take turns, but another program doesn't, so its edit in the very instant of a save can be
-  lost.
+  failure at each step of a save or a discard, and that two windows lose none of each other's saved
+  changes. Windows take turns, but another program doesn't, so its edit in the very instant of a save
+  can be lost.
 - The answers to `save`, the words on leaving, and that no file is touched until you name one.

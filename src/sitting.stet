@@ -7,7 +7,7 @@ import ./shelf_file { ShelfFile }
 pub type Sitting {
   pub readonly game: Game,
   file: ShelfFile? = none,
-  is_warned: Bool = false,  // The last line was a quit that would have lost a tablet.
+  is_warned: Bool = false,  // The last line was a quit that would have lost a change.
 }
 
 pub data Reply { text: Text, is_last: Bool = false }
