@@ -85,10 +85,12 @@ Writing:
 Discarding:
 - A discard never removes a customer's tablet, or changes who is waiting. It removes just the tablet
   that you named. Each other keeps its signs, its reading and its customer, and every letter stays a
-  letter. The game is then the one that your other moves make from the start. Those moves are made
-  again at each discard, which is refused if a tablet comes out differently or a letter is lost.
-- A discard that's refused changes nothing and writes no file. A tablet on the shelf is refused only
-  if it's a customer's, if another wouldn't come out the same without it, or if a letter needs it.
+  letter. The game is then as if you had written only the others.
+- That's checked at each discard, by writing the other tablets again in a new game. The discard is
+  refused only if the tablet is a customer's, if another is missing or different in that game, or if
+  a letter needs it. That the check writes every tablet that it can is only tested, so no proof rules
+  out a needless refusal.
+- A discard that's refused changes nothing and writes no file.
 
 Finishing:
 - You can't get stuck. From any state of the game, following her advice serves everyone who is left.
@@ -97,31 +99,32 @@ Finishing:
   plain plan that's proved to work stands in if it fails. The build checks those plans against the
   story, and stops if a customer has none.
 - A finished game has a letter for every sound.
-- Each tablet stays on record for the customer that it served, or for none if it was practice. The
-  tablets that a biography is told from are those on which a use first worked, was adopted and made
-  a letter. The alphabet has just the letters, oldest first.
-- For each use of a sign, the first tablet of every word is counted as later exactly when the sign was
-  already a letter before that tablet. A biography's sentences are sorted by their dates. That each
-  is given the right date and words, and that none is left out, is only tested.
+- Each tablet stays on record for the customer that it served, or for none if it was practice.
+- Your alphabet has all of your letters and nothing else, oldest first.
+- The search behind a biography finds the tablets on which a use first worked, was adopted and made a
+  letter. It also tells rightly which uses came after the sign became a letter. The sentences are
+  sorted by date. That each names the right tablet and has the right date, and that none is left out,
+  is only tested.
 
 Saving:
-- A game's moves are all that has to be kept. Whatever line you type, either the game doesn't change,
-  or it gains one move, which gives the very same game when it's made again, or it loses one, and the
-  rest make that game. That the file's text gives those moves back is only tested.
-- The program writes files only by two library calls: one refuses a name that's taken, and the other
-  a file that doesn't hold what's expected. Opening writes only where there's no file. A change
-  counts as saved only once the write of the game's text has succeeded. That a save goes to the right
-  file, and expects just what the sitting last read or wrote there, is only tested.
+- Whatever you've typed, writing your shelf's tablets again, in order, gives the very same game. That
+  the file's text gives those tablets back is only tested.
+- A save either makes a new file, under a name that isn't taken, or first checks that the old file
+  holds what the game expects. Opening writes only where there's no file. A change counts as saved
+  only once it has been written.
 - Once the game has a file, a new tablet or a discard is either saved before its answer is ready, or
   the answer ends by saying that it couldn't be. With your shelf unsaved, only a second `quit` in a
   row leaves, apart from the end of the input.
-- Leaving says where your shelf is kept, or a first `quit` leaves a shelf with tablets, only once a
-  file has been read again and found as expected. That it's the right file is only tested.
+- Before you're told on leaving where your shelf is kept, the file is read again and found as the game
+  expects. The same goes before `quit` lets you leave a shelf with tablets without asking.
+
+That saving and leaving use the right file, and expect just what this sitting last read or wrote
+there, is only tested.
 
 No proof is about how a typed line is parsed, that it reaches the right rule, or the wording of
 what's printed. They take the tables of words, signs and customers as given, and suppose that memory
-and the stack don't run out. `ask`, and the rules for serving and practice, are proved not to panic.
-The rest is proved only for calls that return.
+and the stack don't run out. `ask`, and the rules for serving and practice, are proved not to crash.
+Nothing else is proved never to crash or hang, so the other rules hold only when the game answers.
 
 ## What's only tested
 - All that's printed. Dozens of random games, with practice, mistakes and advice among the customers,
