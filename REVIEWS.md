@@ -49,3 +49,45 @@ These are all as README.md or NOTES.md describes them, but each could hurt a pla
   symbolic, broken or hard link, and removed or replaced during play. Odd and long file names, two
   windows, 150 kills during saves, a full standard output, and the program piped into itself.
 - Not tried: a full disk, a power cut, and a file that the player has no permission to write.
+
+## 2027-01-09, a second look at the same code (6ee37cc)
+No new bug was found. The hang on a named pipe, above, is still there.
+
+### For the owner to decide
+None of these breaks a rule of the game, and none loses a saved tablet.
+1. **The advice to add a hint can't always be followed yet.** It's true of the reading, but takes no
+   account of the limit on lessons, or of which signs can be drawn. In a new game,
+   `practice debt fish=k ox=a` is answered "A hint of the kind goods would settle it". Adding
+   `jar=hint` is then refused as a third new lesson, though that refusal does say what to try. And
+   after the first three lines of test/walkthrough.txt, the last of these asks for a hint of the kind
+   body, when no sign of that kind can be drawn until the next customer is served:
+
+       practice promise woman=ma barley=s
+       practice salt barley=s moon=u
+       practice song tree=li barley sun=an
+
+   README.md lists as tested that such advice "would help". The test checks only how she would read
+   the tablet, and not that the game would take it.
+2. **`save` changes a name that isn't UTF-8.** `printf 'ox\nsave caf\351\n' | tmp/main` makes a file with
+   U+FFFD in place of the last byte. `tmp/main "$(printf 'caf\351')"` then starts a new game in a second
+   file, and both sittings say that the shelf is kept under the same name. So the shelf looks lost.
+   README.md does ask for a UTF-8 terminal, so few players will meet this.
+3. **Ctrl-C drops a shelf that has no file without a word,** as Ctrl-D does (2 in the review above).
+
+### What was tried
+- 300 whole random games, of about 68,000 tablets tried, against a new model written for this review.
+  It agreed on which tablets were shelved, on each sentence about a sign's own uses in 6,000
+  biographies, and on the word that `read` gave for about 17,000 old tablets, and whether today's
+  reading differs. All 3,857 moves from `ask` worked as printed.
+- Shelves filled with practice until all twenty signs were letters, of up to 129 tablets. Each
+  reopened with the same `script`. Opening one, or an `ask`, took about 2 ms at most.
+- A full disk, a disk error and a denial, each injected by strace at one file call at a time (all but
+  closing and cleaning up), while opening, creating, shelving, discarding and saving under a new
+  name: 1,326 runs. No file was damaged, no failed save went untold, and `save` to the game's file
+  worked afterward. A real limit on file size was handled too.
+- A read-only, unreadable, private or locked file, and a folder that's read-only, can't be listed, is
+  reached by a link, or is renamed during play. A file that's moved away and put back.
+- A real terminal: Ctrl-C, Ctrl-D in the middle of a line, arrow keys, and stopping and resuming.
+  Closed standard input and output. Control characters and Unicode spaces around `save` and `=`.
+- All 22 cases in examples.jsonl and ticket.jsonl give their output and exit code.
+- Not tried: a real power cut, a network or FAT disk, and a file that belongs to another user.
