@@ -59,6 +59,25 @@ wait
 grep -q "Your shelf isn't saved" out
 test "$(grep -c 'is kept in' out)" = 0
 
+# Nor does saving. The pipe is left alone, and another name rescues the shelf.
+timeout 20 sh -c 'echo The First Scribe shelf > pipe' &
+printf 'write ox\nsave\nsave other\nquit\n' | timeout 20 "$PROGRAM" pipe > out
+wait
+test "$(grep -cx "Your shelf couldn't be saved to pipe. Type save and another name." out)" = 2
+test -p pipe
+printf 'The First Scribe shelf\nwrite ox\n' | cmp - other
+
+# The same goes for a pipe that takes the place of the game's file during play.
+{
+  echo 'practice seed jar=t ox=a'
+  timeout 20 sh -c 'until grep -qs seed swapped; do sleep 0.05; done'
+  mv pipe swapped
+  printf 'write ox\ndiscard 1\nsave\nsave rescued\n'
+} | timeout 20 "$PROGRAM" swapped > out
+test "$(grep -c "couldn't be saved to swapped" out)" = 3
+test -p swapped
+cmp other rescued
+
 # A name may lead anywhere, and one that no file can have is only a failed save.
 mkdir games
 { echo "save $PWD/games/a"; echo 'save games/../b'; echo "save $(yes x | head -n 50000 | tr -d '\n')"; echo ox; } |
