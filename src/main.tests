@@ -1,4 +1,6 @@
 // These tests run the real main on a simulated machine.
+import file_details
+import io
 import sim
 import server/scenarios {
   CommandResult, becomes_true, power_loss, read_file, run_command, set_disk_fault, start_command,
@@ -400,5 +402,36 @@ test "when one window discards as another writes, the file has just the changes 
       == heading
         + (if saved.any(output => output.contains("You soak")) { "" } else { seed })
         + (if saved.any(output => output.contains("It goes on")) { "write ox\n" } else { "" })
+  })
+}
+
+// The simulated disk can't read a pipe, so where the real program would wait, this test stops.
+test "a pipe that takes my file's place at any step of a save, or of leaving, isn't waited on"
+    with scenarios {
+  set_time_limit(120s)
+  (name, line) = (each("mine.txt", "link"), each("ox", "discard 1", "save"))
+  operation = each(1..=40)
+  with_program(() => {
+    write_file("mine.txt", "{heading}practice seed jar=t ox=a\n")
+    file_details.make_symlink("mine.txt", "link")
+    file_details.make_pipe("pipe", 0o666)
+    player = start_command(name, has_terminal: true)
+    expect becomes_true(1s, () => player.terminal_output().contains("Welcome back."))
+    (exit_code, swap) = sim.pause_at_file_operation(
+      operation,
+      5s,
+      () => {
+        player.type_text("{line}\nquit\nquit\n")
+        player.wait_for_exit(1m)
+      },
+      _ => io.rename("pipe", "mine.txt"),
+    )
+
+    if operation == 40 { expect swap is none }  // So no operation was left out.
+    expect exit_code == 0
+    output = player.terminal_output()
+    if operation == 1 { expect output.contains("couldn't be saved to {name}.") }
+    if output.contains("couldn't be saved") { expect io.stat("mine.txt")?.kind == :pipe }
+    if swap is none { expect output.contains("is kept in {name}.") }
   })
 }
