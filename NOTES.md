@@ -28,6 +28,7 @@
 12. Opening a file never changes it, and with no file named, none is touched until I `save`.
 13. A discard never removes a customer's tablet, or changes who is waiting.
 14. A discard that's refused changes neither the game nor its file.
+15. A save never waits on something that isn't an ordinary file.
 
 ## Other rules that a player would notice
 - Every game has the same language and customers, in the same order. Only the player's choices differ.
@@ -105,6 +106,8 @@
   left alone, the answer ends by saying so, and play goes on. A file that was removed isn't made
   again. The next tablet or discard tries again, with all that's unsaved. After a failed `save`, the
   game keeps whichever file it had.
+- A shelf may be opened from a pipe, but saving fails at once if the game's file isn't an ordinary
+  file, or a link to one. A save through a link replaces the file that it leads to.
 - Once a new tablet or a discard has failed to be saved, my shelf is unsaved until a save succeeds,
   even if it's empty, or is back to what the file holds.
 - Leaving looks at the file again. If it's gone, can't be read, or isn't as this sitting last read or

@@ -5,4 +5,5 @@ limits src/main.stet
   may run nothing
   may edit anything  // The player chooses where to save, by typing a name during the game.
   only src/shelf_file may use system.any_path, files except files.read
+  only src/shelf_file may use file_details.resolve_link, system.Path.parent
   only src/main, src/shelf_file may use files.read  // Standard input may be a file.

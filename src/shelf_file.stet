@@ -1,5 +1,6 @@
 // The file that a game is kept in. This is the only module that touches files.
 import file_changes { Snapshot }
+import file_details
 import io
 import system
 import ./game { Game }
@@ -53,19 +54,30 @@ pub fn create(name: Str, game: Game) -> ShelfFile {
   ShelfFile { name, saved: game, path, seen: Snapshot { bytes } }
 }
 
+// Whether an ordinary file is there, with just these bytes. Reading a pipe could wait forever.
+fn holds(path: Path, expected: [u8]) -> Bool {
+  (file_details.open_regular_file(path).read_all(expected.size) == expected) catch _ { false }
+}
+
 // Whether the file can be read, and is still as this sitting last read or wrote it.
 pub fn ShelfFile.is_intact(self) -> Bool {
   claim never uses files except [files.read]
   claim if result {
-    any io.read(_, _) returned found { @seen.bytes == found }
+    any io.File.read_all(_, _) returned found { @seen.bytes == found }
   }
 
   expected = @seen.bytes else return false
+  holds(@path, expected)
+}
 
-  // A pipe keeps nothing, and reading one could wait forever.
-  (io.stat(@path)?.kind == :file and io.read(@path, max_bytes: expected.size) == expected) catch _ {
-    false
-  }
+// The file that a save replaces, named as one inside its folder. Such a path never opens a pipe or
+// a device, even one that turns up in the middle of the save. It follows no link either, so any
+// link is followed first.
+fn ordinary_target(path: Path) -> Path {
+  target = file_details.resolve_link(path)
+  name = target.name() else fail io.error(path, :not_file)
+  folder: Path = target.parent() else "."
+  folder.inside(system.decode_file_name(name.bytes)) else fail io.error(path, :invalid)
 }
 
 // Replaces the whole file in one step, unless something else has changed it.
@@ -81,10 +93,10 @@ pub fn ShelfFile.save(edit self, game: Game) {
 
   if @saved != game { @saved = none }
   bytes = shelf_text.encode(game).into_bytes()
-  @seen.replace_if_unchanged(@path, bytes) catch e {
+  @seen.replace_if_unchanged(ordinary_target(@path), bytes) catch e {
     // The last sync can fail with the new bytes already in place. They're still our own, so they
     // mustn't stop the next try.
-    if e.reason != :changed and io.read(@path) == bytes { @seen = Snapshot { bytes } }
+    if e.reason != :changed and holds(@path, bytes) { @seen = Snapshot { bytes } }
     fail e
   }
 

@@ -47,6 +47,18 @@ test "a file that was typed by hand is saved in the game's own form" {
   expect io.read_text("mine") == "{heading}write ox\nwrite fish=ka star=ni\n"
 }
 
+test "a save goes through a link, which stays a link" {
+  io.make_folders("games")
+  file_details.make_symlink("games", "shortcut")
+  file_details.make_symlink("real", "games/hop")
+  target: Path = each("games/real", "shortcut/real", "/here/games/hop")
+  file_details.make_symlink(target, "mine")
+  var sitting = sit_down()
+  _ = sitting.answer("ox")
+  expect io.read_text("games/real") == "{heading}write ox\n"
+  expect file_details.link_target("mine") == target.display().bytes
+}
+
 test "wherever a save fails, the next one works" {
   var sitting = sit_down()
   change = each(0..12)
