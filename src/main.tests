@@ -46,8 +46,8 @@ test "on a terminal, it answers a line before it reads the next" with scenarios 
   })
 }
 
-test "the end of the input is the same as quit" with scenarios {
-  with_program(() => expect run_command("").stdout.ends_with("You put down the reed.\n"))
+test "with nothing to lose, the end of the input is the same as quit" with scenarios {
+  with_program(() => expect run_command("").stdout.ends_with("\n\nYou put down the reed.\n"))
 }
 
 test "a line that isn't text is just a slip" with scenarios {
@@ -251,6 +251,8 @@ fn expect_dialogue(turns: [(Str, Str)]) {
 
 const warning = "Your shelf isn't saved. Type save and a name, or quit again to leave."
 
+const unsaved_goodbye = "Your shelf wasn't saved.\nYou put down the reed."
+
 const ferrywoman_example = """
   A name can't be drawn, but a fish is "ka" and a star is "ni". Give Nisaba a
   lesson for each sign:
@@ -297,7 +299,20 @@ test "I can leave without saving, by a second quit or the end of the input" with
       ("exit", warning),
       ("quit", "You put down the reed."),
     ])
-    expect_dialogue([("write ox", "{ferrywoman_example}\n\nYou put down the reed.")])
+    expect_dialogue([("write ox", "{ferrywoman_example}\n\n{unsaved_goodbye}")])
+    expect_dialogue([("write ox", ferrywoman_example), ("quit", "{warning}\n\n{unsaved_goodbye}")])
+  })
+}
+
+test "at the end of the input, I see my letters before I'm told that they weren't saved"
+    with scenarios {
+  with_program(() => {
+    output = run_command("", input: first_day).stdout
+    after_quit = run_command("", input: "{first_day}quit\nquit\n").stdout.split_text("> quit\n")
+    parting = after_quit.last() else panic("it wasn't echoed")
+    letters = parting.trim_suffix("You put down the reed.\n\n")
+    expect letters.contains("It became a letter in")
+    expect output.ends_with("{letters}{unsaved_goodbye}\n")
   })
 }
 
