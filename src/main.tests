@@ -450,3 +450,27 @@ test "a pipe that takes my file's place at any step of a save, or of leaving, is
     if swap is none { expect output.contains("is kept in {name}.") }
   })
 }
+
+test "whenever my file is removed, leaving says either where my shelf is or that it isn't saved"
+    with scenarios {
+  set_time_limit(120s)
+  input = each("quit", "quit\nquit", "ox", "ox\nquit", "look")
+  operation = each(1..=40)
+  with_program(() => {
+    write_file("mine.txt", "{heading}practice seed jar=t ox=a\n")
+    (run, removal) = sim.pause_at_file_operation(
+      operation,
+      5s,
+      () => run_command("mine.txt", input),
+      _ => io.remove("mine.txt"),
+    )
+
+    if operation == 40 { expect removal is none }           // So no operation was left out.
+    if not run.stdout.contains("Welcome back.") { return }  // It was gone before it was opened.
+    ending = run.stdout.trim_end()
+    expect run.exit_code == 0
+    expect ending.ends_with(goodbye.trim_end())
+      or ending.ends_with(unsaved_goodbye)
+      or ending.ends_with("{warning}\n\n> quit\n\nYou put down the reed.")
+  })
+}

@@ -51,6 +51,11 @@ fn Sitting.has_unsaved_work(self) -> Bool {
 
 // The last words of the sitting, after a quit or at the end of the input.
 pub fn Sitting.leave(self) -> Text {
+  // I'm told that my shelf wasn't saved, unless there's nothing to lose or its file is as it was.
+  claim result.ends_with("Your shelf wasn't saved.\nYou put down the reed.\n")
+    or ((if @file is some(file) { file.saved == @game } else { @game.past().is_empty() })
+      and (@game.past().is_empty() or last ShelfFile.is_intact returned true))
+
   claim before kept_in(_) { @file?.saved == @game and ShelfFile.is_intact returned true }
 
   if @file is some(file) and file.saved == @game and file.is_intact() {

@@ -141,6 +141,8 @@ const warning = Reply {
 
 const plain_goodbye = Reply { text: "You put down the reed.\n", is_last: true }
 
+const unsaved_goodbye = "Your shelf wasn't saved.\nYou put down the reed.\n"
+
 const goodbye = Reply {
   text: "Your shelf is kept in mine.\nYou put down the reed.\n",
   is_last: true,
@@ -167,7 +169,7 @@ test "a shelf isn't said to be kept until its last tablet is saved" {
   _ = sitting.answer("ox")
   expect sitting.answer("save") == complaint
   Fs.free_bytes = 1_000_000
-  expect sitting.leave() == plain_goodbye.text
+  expect sitting.leave() == unsaved_goodbye
   expect sitting.respond("quit") == warning
   _ = sitting.answer(each("save", "fish=ka star=ni"))
   expect sitting.respond("quit") == goodbye
@@ -194,7 +196,7 @@ test "leaving looks at the file again, and doesn't write to it" {
   if each(false, true) { sitting = sit_down() }
   spoil(each(Mishap.all))
   before = copy Fs.files
-  expect sitting.leave() == plain_goodbye.text
+  expect sitting.leave() == unsaved_goodbye
   expect sitting.respond("quit") == warning
   expect sitting.respond("quit") == plain_goodbye
   expect Fs.files == before
@@ -203,7 +205,7 @@ test "leaving looks at the file again, and doesn't write to it" {
 test "an empty shelf whose file was spoiled has nothing to lose, but isn't said to be kept" {
   var sitting = sit_down()
   spoil(each(Mishap.all))
-  expect sitting.respond("quit") == plain_goodbye
+  expect sitting.leave() == plain_goodbye.text and sitting.respond("quit") == plain_goodbye
 }
 
 test "a shelf whose file was removed is kept again under a new name, or if the file comes back" {
@@ -272,7 +274,7 @@ test "after a discard fails to be saved, even an empty shelf is unsaved until a 
   Fs.free_bytes = 1_000_000
   expect sitting.answer("discard 1") == "There's no tablet 1 on the shelf.\n"
   expect io.read_text("mine") == "{heading}{seed}\n"
-  expect sitting.leave() == plain_goodbye.text and sitting.respond("quit") == warning
+  expect sitting.leave() == unsaved_goodbye and sitting.respond("quit") == warning
   _ = sitting.answer(each("save", "ox"))
   expect not io.read_text("mine").contains(seed) and sitting.respond("quit") == goodbye
 }
