@@ -29,6 +29,7 @@
 13. A discard never removes a customer's tablet, or changes who is waiting.
 14. A discard that's refused changes neither the game nor its file.
 15. A save never waits on something that isn't an ordinary file.
+16. Neither `quit` nor the end of the input drops an unsaved shelf without telling me.
 
 ## Other rules that a player would notice
 - Every game has the same language and customers, in the same order. Only the player's choices differ.
@@ -113,6 +114,7 @@
 - Leaving looks at the file again. If it's gone, can't be read, or isn't as this sitting last read or
   wrote it, any tablets on my shelf are unsaved, as they are with no file. An empty shelf isn't.
 - With my shelf unsaved, `quit` warns me, and leaves only if the very next line is `quit` or `exit`
-  too. The end of the input never asks. Neither tries to save.
+  too. The end of the input never asks, but says "Your shelf wasn't saved." just before the last line,
+  even straight after that warning. Neither tries to save, and both exit with 0.
 - On leaving, I'm told where my shelf is kept only if it's saved, and the file is still as it was.
 - A sentence with a file's name in it is never wrapped, and shows a control character as U+FFFD.

@@ -307,8 +307,9 @@ test "I can leave without saving, by a second quit or the end of the input" with
 test "at the end of the input, I see my letters before I'm told that they weren't saved"
     with scenarios {
   with_program(() => {
-    output = run_command("", input: first_day).stdout
-    after_quit = run_command("", input: "{first_day}quit\nquit\n").stdout.split_text("> quit\n")
+    input = "{first_day}ox=a barley fish\n"
+    output = run_command("", input).stdout
+    after_quit = run_command("", input: "{input}quit\nquit\n").stdout.split_text("> quit\n")
     parting = after_quit.last() else panic("it wasn't echoed")
     letters = parting.trim_suffix("You put down the reed.\n\n")
     expect letters.contains("It became a letter in")

@@ -43,26 +43,27 @@ fn Sitting.save(edit self, name: Text?) -> Text {
   kept_in(new_name)
 }
 
-// Looks at the file again, since something else may have changed or removed it.
-fn Sitting.has_unsaved_work(self) -> Bool {
-  file = @file else return not @game.past().is_empty()
-  file.saved != @game or not (@game.past().is_empty() or file.is_intact())
+// The last words of the sitting, or none if the shelf is unsaved. Something else may have changed
+// or removed the file, so this looks at it again, and that one look decides.
+fn Sitting.safe_goodbye(self) -> Text? {
+  claim before kept_in(_) { @file?.saved == @game and ShelfFile.is_intact returned true }
+
+  if @file is some(file) {
+    if file.saved != @game { return none }
+    if file.is_intact() { return session.leave(@game, kept_in(file.name)) }
+  }
+
+  if @game.past().is_empty() { session.leave(@game) } else { none }
 }
 
-// The last words of the sitting, after a quit or at the end of the input.
+// The last words at the end of the input, where there's no asking first.
 pub fn Sitting.leave(self) -> Text {
   // I'm told that my shelf wasn't saved, unless there's nothing to lose or its file is as it was.
   claim result.ends_with("Your shelf wasn't saved.\nYou put down the reed.\n")
     or ((if @file is some(file) { file.saved == @game } else { @game.past().is_empty() })
       and (@game.past().is_empty() or last ShelfFile.is_intact returned true))
 
-  claim before kept_in(_) { @file?.saved == @game and ShelfFile.is_intact returned true }
-
-  if @file is some(file) and file.saved == @game and file.is_intact() {
-    return session.leave(@game, kept_in(file.name))
-  }
-
-  session.leave(@game)
+  @safe_goodbye() else session.leave(@game, "Your shelf wasn't saved.\n")
 }
 
 // Answers a line. Any change to the shelf is saved before the player can be told of it.
@@ -103,8 +104,9 @@ pub fn Sitting.respond(edit self, line: Str) -> Reply {
       Reply { text }
     }
     :save(name) => Reply { text: @save(name) }
-    :quit if was_warned or not @has_unsaved_work() => Reply { text: @leave(), is_last: true }
     :quit => {
+      if @safe_goodbye() is some(text) { return Reply { text, is_last: true } }
+      if was_warned { return Reply { text: session.leave(@game), is_last: true } }
       @is_warned = true
       Reply { text: "Your shelf isn't saved. Type save and a name, or quit again to leave.\n" }
     }
