@@ -1,10 +1,11 @@
 import ./helpers { answer_to, game_after, game_of }
 
-// The answer to a line after this many customers, with its lines joined by spaces.
-fn answer(served: Size, line: Str) -> Text {
-  var game = game_after(served)
+// The answer to a line, with its lines joined by spaces.
+fn answer_in(take game: Game, line: Str) -> Text {
   answer_to(edit game, line).words().list().join(" ")
 }
+
+fn answer(served: Size, line: Str) -> Text { answer_in(game_after(served), line) }
 
 test "a tablet that works is shelved, and the next customer comes" {
   text = answer(1, "write fish=ka star=ni")
@@ -24,6 +25,56 @@ test "she doesn't ask for a lesson that wouldn't help" {
   expect answer(1, "fish=ka").ends_with("You smooth the clay over. It should say the name Kani.")
   expect answer(1, "fish=picture star=ni")
     .ends_with("You smooth the clay over. A picture can be read only when it stands alone.")
+}
+
+fn third_lesson(kind: Str) -> Text {
+  "A hint of the kind {kind} would settle it, but that would be a third new lesson. Try signs that "
+    + "she knows, or practice another word first."
+}
+
+test "she says when a hint would be a third new lesson" {
+  expect answer(0, "practice debt fish=k ox=a").ends_with(third_lesson("goods"))
+  expect answer(3, "write fish=k ox=a").ends_with(third_lesson("goods"))
+  expect answer(0, "practice debt fish=ka").ends_with("would settle it, as the last sign.")
+}
+
+test "an adopted hint isn't a new lesson, until its sign is a letter" {
+  adopted = ["practice debt fish=ka jar=hint", "practice jar jar=tu jar=hint"]
+  game = game_of(adopted)
+  expect answer_in(game, "practice fish fish=k ox=a").ends_with(third_lesson("water"))
+  expect answer_in(game, "practice debt fish=k ox=a").ends_with("settle it, as the last sign.")
+  expect answer_in(game, "practice debt fish=k ox=a jar").contains("It goes on the shelf")
+
+  worn = game_of([
+    adopted[0],
+    adopted[1],
+    "write ox",
+    "write fish=ka star=ni",
+    "write woman=ma star=ni",
+    "practice jar jar=t moon=u jar",
+    "practice salt barley=s moon=u",
+    "practice tuni jar=t moon star man=hint",
+    "practice tomorrow jar moon star sun=hint",
+  ])
+
+  expect answer_in(worn, "write fish=k ox=a").ends_with(third_lesson("goods"))
+}
+
+test "she says when I can't draw a hint of the kind yet" {
+  var game = game_after(3)
+  for line in ["promise woman=ma barley=s", "salt barley=s moon=u"] {
+    _ = respond(edit game, "practice {line}")
+  }
+
+  song = "practice song tree=li barley sun=an"
+  expect answer_to(edit game, song).ends_with("""
+    You smooth the clay over. A hint of the kind body would settle it, but you
+    can't draw a sign of that kind yet.
+
+    """)
+
+  _ = respond(edit game, "write fish=ka jar=hint")
+  expect answer_in(game, song).ends_with(third_lesson("body"))
 }
 
 test "a slip is explained" {
