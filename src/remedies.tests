@@ -5,7 +5,7 @@ import ./commands { as_typed }
 import ./conventions { Mark, Tablet, knows }
 import ./game { Game }
 import ./helpers { answer_to, game_after, random_spelling }
-import ./language { Word }
+import ./language { Word, words_that_sound_like }
 import ./narration { glossed }
 import ./signs { Role, Sign, Value }
 
@@ -79,16 +79,20 @@ fn careless_marks(edit rng: random.Rng, past: [Tablet], spelling: [Value]) -> Li
   })
 }
 
+// What the player is told to do, on one line, if the line's tablet is misread.
+fn advice_for(edit game: Game, line: Str) -> Text? {
+  text = answer_to(edit game, line).words().list().join(" ")
+  "{try text.cut_text("You smooth the clay over. ").1}"
+}
+
 // Practices a word, or the wrong word, and returns the kind of advice if the tablet failed.
 fn try_a_word(edit game: Game, edit rng: random.Rng) -> Text? {
   written = Word.all[rng.below(Word.all.size)]
   meant = if rng.below(4) == 0 { Word.all[rng.below(Word.all.size)] } else { written }
   marks =
     careless_marks(edit rng, game.past(), try random_spelling(edit rng, written, game.signs()))
-  reply = answer_to(edit game, "practice {meant.name} {as_typed(marks)}")
-  text = reply.words().list().join(" ")
-  (_, advice) = text.cut_text("You smooth the clay over. ")
-  expect_helpful(try advice, game.past(), marks, meant)
+  advice = try advice_for(edit game, "practice {meant.name} {as_typed(marks)}")
+  expect_helpful(advice, game.past(), marks, meant)
 }
 
 test "whatever she has learned, the advice for a tablet that fails would help" {
@@ -102,4 +106,48 @@ test "whatever she has learned, the advice for a tablet that fails would help" {
   }
 
   expect kinds == Set.of(["hint", "lesson", "untaught picture", "taught picture", "word"])
+}
+
+// How the advice about a hint ought to end, found by typing the line with each sign as its hint.
+fn true_ending(game: Game, line: Str, meant: Word) -> Text {
+  answers = Sign.all.filter(sign => sign.word.kind == meant.kind).map(sign => {
+    var trial = copy game
+    answer_to(edit trial, "{line} {sign.name}=hint")
+  })
+
+  drawn = answers.filter(text => not text.starts_with("You haven't learned to draw"))
+  if drawn.is_empty() { return "but you can't draw a sign of that kind yet." }
+  taken = drawn.filter(text => not text.contains("Slow down!"))
+  if taken.is_empty() {
+    return "but that would be a third new lesson. Try signs that she knows, or practice another "
+      + "word first."
+  }
+
+  expect taken.all(text => text.contains("It goes on the shelf") or text.contains("That's right"))
+  "as the last sign."
+}
+
+test "in practice or for a customer, I'm simply told to add a hint just when I can" {
+  set_time_limit(120s)
+  twins = Word.all.filter(word => words_that_sound_like(word.sounds).size > 1)
+  var seen = Set<(Bool, Text)>()
+  for seed in 0..72 {
+    var game = game_after(seed % 18), rng = random.new(u64(seed))
+    for _ in 0..120 {
+      if rng.below(2) == 0 { _ = try_a_word(edit game, edit rng) }
+      meant = twins[rng.below(twins.size)]
+      spelling = random_spelling(edit rng, meant, game.signs()) else continue
+      typed = as_typed(careless_marks(edit rng, game.past(), spelling))
+      is_wanted = game.customer()?.wants == meant
+      line = if is_wanted { "write {typed}" } else { "practice {meant.name} {typed}" }
+      advice = advice_for(edit game, line) else continue
+      ending =
+        advice.strip_prefix("A hint of the kind {meant.kind.name} would settle it, ") else continue
+      expect ending == true_ending(game, line, meant)
+      seen.add((is_wanted, "{ending}"))
+    }
+  }
+
+  // Each ending came up in practice, and for a customer all but the one about drawing.
+  expect seen.size == 5
 }
