@@ -30,6 +30,8 @@
 14. A discard that's refused changes neither the game nor its file.
 15. A save never waits on something that isn't an ordinary file.
 16. Neither `quit` nor the end of the input drops an unsaved shelf without telling me.
+17. When I'm told simply that a hint would settle it, there's one that I can add right then, and she
+    reads the tablet as meant.
 
 ## Other rules that a player would notice
 - Every game has the same language and customers, in the same order. Only the player's choices differ.
@@ -44,6 +46,10 @@
 - A picture is read as a picture only when it stands alone, and then that reading wins.
 - A tablet has at most one hint, which comes last.
 - If a tablet could be more than one word, she doesn't guess, and it fails.
+- If those words all sound like the one that I meant, I'm told that a hint of its kind would settle
+  it. The sentence goes on with the first of these that fits: I can't draw a sign of that kind yet,
+  every one that I can draw would be a third new lesson, or just that it goes last. An adopted hint
+  isn't a new lesson, unless its sign has since become a letter.
 - If a tablet says one word in two ways, she prefers, from the left, a sign's whole sound, then its
   first sound, then its hint. Only that reading is recorded.
 - A letter can be given an old value by a lesson, but she never adopts that again. It's still drawn as

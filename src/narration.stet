@@ -5,6 +5,7 @@ import ./conventions { Mark, Tablet, is_adopted, is_letter, is_progress, words_u
 import ./customers { Customer, customers }
 import ./drawing { Figure }
 import ./game { Game }
+import ./hints
 import ./language { Word, words_that_sound_like }
 import ./prose { listing, paragraph }
 import ./shapes
@@ -126,11 +127,19 @@ pub fn reading_scene(past: [Tablet], marks: [Mark], outcome: Outcome) -> Text {
   clay + paragraph("Nisaba reads: {speech(outcome)}")
 }
 
+fn hint_advice(game: Game, marks: [Mark], meant: Word) -> Text {
+  "A hint of the kind {meant.kind.name} would settle it, " + match hints.find(game, marks, meant) {
+    :add(_) => "as the last sign."
+    :not_drawn_yet => "but you can't draw a sign of that kind yet."
+    :third_lesson => "but that would be a third new lesson. Try signs that she knows, or practice another word first."
+  }
+}
+
 // What to try after a tablet wasn't read as it was meant.
-pub fn remedy(marks: [Mark], outcome: Outcome, meant: Word) -> Text {
+pub fn remedy(game: Game, marks: [Mark], outcome: Outcome, meant: Word) -> Text {
   advice = match outcome {
     :torn(words) if words.all(word => word.sounds == meant.sounds) =>
-      "A hint of the kind {meant.kind.name} would settle it, as the last sign."
+      hint_advice(game, marks, meant)
     :torn(words) if words.has(meant) => "A lesson can tell her which value a sign has here."
     :puzzled(_) if marks.any(mark => mark.lesson == :picture) =>
       "A picture can be read only when it stands alone."

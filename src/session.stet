@@ -48,7 +48,7 @@ fn write(edit game: Game, marks: [Mark]) -> Text {
   outcome = read_aloud(game.past(), marks)
   scene = narration.reading_scene(game.past(), marks, outcome)
   if not game.serve(marks) {
-    return scene + narration.remedy(marks, outcome, customer.wants)
+    return scene + narration.remedy(game, marks, outcome, customer.wants)
   }
 
   next = if game.customer() is none { ending(game) } else { look(game) }
@@ -61,7 +61,7 @@ fn practice(edit game: Game, word: Word, marks: [Mark]) -> Text {
   scene + match game.practice(marks, word) {
     :shelved => shelving(game)
     :nothing_new => "That's right, but it teaches her nothing new, so you reuse the clay.\n"
-    :misread => narration.remedy(marks, outcome, word)
+    :misread => narration.remedy(game, marks, outcome, word)
   }
 }
 
