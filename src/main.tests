@@ -292,6 +292,20 @@ test "a game with no file can be saved under one name and then another" with sce
   })
 }
 
+test "a name that isn't UTF-8, or that holds U+FFFD, is a failed save" with scenarios {
+  name = each(concat(["caf", [0xe9]]), concat(["caf\u{fffd}"]))
+  with_program(() => {
+    run = run_command("", input: concat(["ox\nsave ", name, "\nquit\nsave café\nsave ", name]))
+    refusal = "Your shelf couldn't be saved to caf\u{fffd}. Type save and another name."
+    expect run.stdout.ends_with(
+      "\n{refusal}\n\n> quit\n\n{warning}\n\n> save café\n\nYour shelf is kept in café.\n\n"
+        + "> save caf\u{fffd}\n\n{refusal}\n\nYour shelf is kept in café.\nYou put down the reed.\n"
+    )
+
+    expect io.list_names(".") == ["café"]
+  })
+}
+
 test "I can leave without saving, by a second quit or the end of the input" with scenarios {
   with_program(() => {
     expect_dialogue([
