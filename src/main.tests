@@ -2,6 +2,7 @@
 import file_details
 import io
 import sim
+import system
 import server/scenarios {
   CommandResult, becomes_true, power_loss, read_file, run_command, set_disk_fault, start_command,
   write_file,
@@ -292,6 +293,9 @@ test "a game with no file can be saved under one name and then another" with sce
   })
 }
 
+// A simulated machine starts with a folder called data.
+fn files_made() -> List<Text> { io.list_names(".").filter(name => name != "data") }
+
 test "a name that isn't UTF-8, or that holds U+FFFD, is a failed save" with scenarios {
   name = each(concat(["caf", [0xe9]]), concat(["caf\u{fffd}"]))
   with_program(() => {
@@ -302,7 +306,37 @@ test "a name that isn't UTF-8, or that holds U+FFFD, is a failed save" with scen
         + "> save caf\u{fffd}\n\n{refusal}\n\nYour shelf is kept in café.\nYou put down the reed.\n"
     )
 
-    expect io.list_names(".") == ["café"]
+    expect files_made() == ["café"]
+  })
+}
+
+table NamePart | bytes: [u8]  | can_be_saved: Bool {
+  letter       | "a"          | true
+  accented     | "é"          | true
+  private_use  | "\u{10fee9}" | true  // Within Stet, this stands for the byte E9 in a file's name.
+  replacement  | "\u{fffd}"   | false
+  stray_byte   | [0xe9]       | false
+  cut_short    | [0xe2, 0x82] | false
+}
+
+test "save uses just the bytes that I typed, or else fails and makes no file" with scenarios {
+  set_time_limit(120s)
+  (first, second) = (each(NamePart.all), each(NamePart.all))
+  typed = concat([first.bytes, second.bytes])
+  started =
+    NamePart.all.get(each(0..=NamePart.all.size)).map(part => concat([first.bytes, part.bytes]))
+  with_program(() => {
+    start = system.decode_file_name(started else [])
+    output = run_command(start, input: concat(["ox\nsave ", typed, "\nquit"])).stdout
+    answer = output.split_text("\n> ").list()[2]
+    is_kept = started == typed or (first.can_be_saved and second.can_be_saved)
+    expect answer.contains(if is_kept { "is kept in" } else { "couldn't be saved" })
+
+    names = [started, if is_kept { typed } else { none }].filter_map(name => name)
+    expect Set.of(files_made().map(name => system.raw_name_bytes(name))) == Set.of(names)
+    for name in names {
+      expect run_command(system.decode_file_name(name)).stdout.contains("holds 1 tablet.")
+    }
   })
 }
 
