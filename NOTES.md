@@ -107,6 +107,8 @@
   as it stands.
 - `save` alone, or with the name that the game's file was given, saves there. Any other name that
   exists is refused, even a folder, a broken link, or another spelling of the game's own file.
+- A name is the same only if its bytes are. A new one that isn't UTF-8, or that holds U+FFFD, is a
+  failed save, whether or not a file has it. A name that was given at the start has no such limit.
 - Once the game has a file, each tablet is saved before I'm told that it goes on the shelf, and a
   discarded one is gone from the file before I'm answered.
 - If saving fails, or the file's bytes aren't those that this sitting last read or wrote, the file is
@@ -123,4 +125,5 @@
   too. The end of the input never asks, but says "Your shelf wasn't saved." just before the last line,
   even straight after that warning. Neither tries to save, and both exit with 0.
 - On leaving, I'm told where my shelf is kept only if it's saved, and the file is still as it was.
-- A sentence with a file's name in it is never wrapped, and shows a control character as U+FFFD.
+- A sentence with a file's name in it is never wrapped, and shows a control character or a byte that
+  isn't UTF-8 as U+FFFD.

@@ -7,7 +7,7 @@ import ./session
 // very same game from a new one. Otherwise the earlier moves stay as they were. If it adds a move,
 // then that move, made in a copy of the game, is accepted and gives the very same game. If it
 // doesn't, the game hasn't changed. So line by line, a new game that makes the moves keeps up.
-pub fn moves_keep_up(edit game: Game, line: Str) -> Bool {
+pub fn moves_keep_up(edit game: Game, line: [u8]) -> Bool {
   claim result
 
   var returned = copy game

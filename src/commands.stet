@@ -1,4 +1,5 @@
 // Turns a typed line into a command.
+import system
 import ./conventions { Mark }
 import ./game { Move }
 import ./language { Word, words_that_sound_like }
@@ -17,7 +18,7 @@ pub type Command =
   | script
   | story(Sign)
   | spell(Text)
-  | save(Text?)
+  | save(Text?)  // The name stands for just the bytes that were typed, as an argument's text does.
   | help
   | quit
 
@@ -106,8 +107,8 @@ fn parse_with_lessons(line: Str) -> Command? {
   }
 }
 
-pub fn parse(line: Str) -> Command {
-  lowered = line.lower_ascii()
+pub fn parse(line: [u8]) -> Command {
+  lowered = line.utf8_lossy().lower_ascii()
   typed = lowered.words().list()
   match typed {
     [] | ["look"] => :look
@@ -123,7 +124,7 @@ pub fn parse(line: Str) -> Command {
     ["spell"] => fail Mistake.usage("spell Ada")
     ["spell", ..] => :spell(typed[1..].join(" "))
     ["save"] => :save(none)
-    ["save", ..] => :save(line.trim()["save".size..].trim())  // A file's name keeps its capitals.
+    ["save", ..] => :save(system.decode_file_name(line.trim()["save".size..].trim()))
     ["help", ..] | ["?"] => :help
     ["quit"] | ["exit"] => :quit
     else => parse_with_lessons(lowered) else fail Mistake.unknown_command(typed.join(" "))

@@ -25,9 +25,11 @@ fn play(take sitting: Sitting) {
   is_echoed = not Terminal.is_terminal(:input)
   var input = io.stdin()
   io.write_stdout("{session.greeting(sitting.game)}\n")
-  while input.read_line() is some(bytes) {
-    line = bytes.utf8_lossy()
-    if is_echoed { io.write_stdout("> {printf.replace_control_chars(line)}\n") }
+  while input.read_line() is some(line) {
+    if is_echoed {
+      io.write_stdout("> {printf.replace_control_chars(line.utf8_lossy())}\n")
+    }
+
     reply = sitting.respond(line)
     io.write_stdout("\n{reply.text}\n")
     if reply.is_last { return }

@@ -158,7 +158,7 @@ fn explain_refusal(refusal: Refusal) -> Text {
   }
 }
 
-pub fn respond(edit game: Game, line: Str) -> Response {
+pub fn respond(edit game: Game, line: [u8]) -> Response {
   // Unless the line is a discard, the old tablets stay as they were, and at most one is added.
   claim if commands.parse(line) returns :discard(number) {
     result is :say(_) and (game == old game or drops_practice(old game, game, number - 1))

@@ -36,7 +36,8 @@ pub fn open(name: Str, path: Path) -> (ShelfFile, Game) {
   (ShelfFile { name, saved: game, path, seen: Snapshot { bytes } }, game)
 }
 
-// Writes the game to a new file. Fails with `exists` if anything has that name.
+// Writes the game to a new file. Fails with `invalid` if the name isn't UTF-8 or holds U+FFFD, and
+// otherwise with `exists` if anything has that name.
 pub fn create(name: Str, game: Game) -> ShelfFile {
   claim never uses files except [files.read, io.save_new]
   claim if succeeds {
@@ -46,6 +47,9 @@ pub fn create(name: Str, game: Game) -> ShelfFile {
 
   // The player types this name, and may choose any place, as they can on the command line.
   path = system.any_path(name)
+
+  // U+FFFD is what a bad byte turns into, here or before the line reached the game.
+  if system.raw_name_bytes(name).utf8_lossy().contains("\u{fffd}") { fail io.error(path, :invalid) }
 
   // A name that's taken is refused as that, even where nothing could have been written.
   if io.exists(path) { fail io.error(path, :exists) }

@@ -67,7 +67,7 @@ pub fn Sitting.leave(self) -> Text {
 }
 
 // Answers a line. Any change to the shelf is saved before the player can be told of it.
-pub fn Sitting.respond(edit self, line: Str) -> Reply {
+pub fn Sitting.respond(edit self, line: [u8]) -> Reply {
   // Once the game has a file, a change is either saved, or the answer ends by saying it isn't.
   claim if (old @file) is some(file) and @game != old @game {
     @file?.saved == @game or result.text.ends_with(not_saved(file.name))
