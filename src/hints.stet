@@ -1,5 +1,5 @@
 // Whether the scribe can add a hint to a tablet that leaves the apprentice torn.
-import ./apprentice { are_allowed, could_say, is_lone_picture, mean_only, read_aloud, says, spoken }
+import ./apprentice { are_allowed, could_say, mean_only, read_aloud, says, spoken }
 import ./conventions { Mark, Tablet }
 import ./customers { Customer, customers, is_drawn }
 import ./game { Game, has_three_new_lessons, is_fit_for, is_writable, max_new_lessons, new_lessons }
@@ -60,10 +60,14 @@ pub proof fn a_found_hint_settles_it(game: Game, marks: [Mark], meant: Word) {
   if game.customer() is some(waiting) { letters_need_no_hint(waiting, twin) }
 }
 
+// Twins are words that sound alike. The build works out these two facts from the tables.
 const no_twin_needs_letters = customers.all(customer => {
   not customer.needs_letters
     or Word.all.all(word => word == customer.wants or word.sounds != customer.wants.sounds)
 })
+
+const twins_differ_in_kind =
+  Word.all.all(a => Word.all.all(b => a == b or a.sounds != b.sounds or a.kind != b.kind))
 
 proof fn letters_need_no_hint(customer: Customer, twin: Word) {
   require customers.has(customer)
@@ -74,15 +78,14 @@ proof fn letters_need_no_hint(customer: Customer, twin: Word) {
   prove no_twin_needs_letters
 }
 
-const twins_differ_in_kind =
-  Word.all.all(a => Word.all.all(b => a == b or a.sounds != b.sounds or a.kind != b.kind))
-
 proof fn twins_differ(a: Word, b: Word) {
   claim if a.sounds == b.sounds and a.kind == b.kind { a == b }
 
   prove twins_differ_in_kind
 }
 
+// The marks could say `a` or `b`. A hint on them would fit only one of those, so they sound the
+// word out without one, and there's room for one at the end.
 proof fn a_hint_picks_its_kind(
   past: [Tablet],
   marks: [Mark],
@@ -117,10 +120,6 @@ proof fn a_hint_picks_its_kind(
     }
   } by {
     a_hint_is_silent(values, hint)
-    prove if are_allowed(past, marks, values) { are_allowed(past, hinted, values + [hint]) }
-    prove if says(values, meant) and (every value in values { value.role != :hint }) {
-      says(values + [hint], meant)
-    }
   }
 
   prove every word: Word {
@@ -130,8 +129,6 @@ proof fn a_hint_picks_its_kind(
   } by {
     no_other_word(past, marks, meant, sign, word, values)
   }
-
-  prove not is_lone_picture(past, hinted)
 }
 
 proof fn no_other_word(
@@ -153,7 +150,6 @@ proof fn no_other_word(
 
   if not (are_allowed(past, with_hint(marks, sign), values) and says(values, word)) { return }
   (sounded, hint) = (values[..marks.size], values[marks.size])
-  prove values == sounded + [hint]
   a_hint_is_silent(sounded, hint)
   prove are_allowed(past, marks, sounded) and says(sounded, word)
   twins_differ(word, meant)
