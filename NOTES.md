@@ -1,12 +1,7 @@
 # Notes
 
 ## Open questions about the spec
-- **Should `discard` be able to undo a letter?** Nisaba is to forget what the tablet taught her, but
-  rule 3 says that a letter stays a letter. The rule wins, so a practice tablet stays if a letter
-  would be left with fewer than three words.
-- **What should `discard` do when a later tablet needs this one?** Without it, the later one could
-  read differently (rules 1 and 4) or stop the file from opening (rules 9 and 10). So the discard is
-  refused. If the later one is practice too, I can discard that first.
+None.
 
 ## Rules that must always hold
 1. The apprentice reads a sign only with a value that I gave her, or that she picked up from tablets
@@ -32,6 +27,7 @@
 16. Neither `quit` nor the end of the input drops an unsaved shelf without telling me.
 17. When I'm told simply that a hint would settle it, there's one that I can add right then, and she
     reads the tablet as meant.
+18. A discard never undoes a letter, or takes what a later tablet needs.
 
 ## Other rules that a player would notice
 - Every game has the same language and customers, in the same order. Only the player's choices differ.

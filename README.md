@@ -48,7 +48,12 @@ A missing file is created, and each new tablet or discard is saved at once. If y
 one, no file is touched until you type `save my-shelf`, and that's the game's file from then on.
 `save` never takes over a file that's already there. If saving fails, or a second window has changed
 the file, you're told, and can `save` under another name. `quit` looks at the file again, and asks
-first if your shelf isn't saved there.
+first if your shelf isn't saved there. The end of the input (Ctrl-D) can't ask, so it only tells you
+that your shelf wasn't saved. Ctrl-C stops the game at once, and an unsaved shelf is then lost.
+
+A new name for `save` has to be UTF-8, and can't hold U+FFFD, the mark that stands in for a bad
+character. A file that you name at the start may have any name. You can open a shelf from a pipe, but
+it can be saved only to an ordinary file, or through a link to one.
 
 The file is plain text, with a line for each tablet:
 
@@ -81,6 +86,10 @@ Writing:
   or removes an earlier one.
 - Read again under the conventions of its own day, every shelved tablet gives the same word, with
   the same values.
+- When she's torn between words that sound like yours, the search for a hint finds one exactly when
+  you can draw a sign of the kind that stays within two new lessons, and otherwise gives the true
+  reason. The tablet is accepted with that hint, and she reads it as meant. That the advice you're
+  shown follows this search is only tested.
 
 Discarding:
 - A discard never removes a customer's tablet, or changes who is waiting. It removes just the tablet
@@ -117,9 +126,11 @@ Saving:
   row leaves, apart from the end of the input.
 - Before you're told on leaving where your shelf is kept, the file is read again and found as the game
   expects. The same goes before `quit` lets you leave a shelf with tablets without asking.
+- The words for the end of the input say that your shelf wasn't saved, unless it has nothing to lose,
+  or every change was saved and the file is found as the game expects.
 
 That saving and leaving use the right file, and expect just what this sitting last read or wrote
-there, is only tested.
+there, is only tested. So is that they never wait on a pipe.
 
 No proof is about how a typed line is parsed, that it reaches the right rule, or the wording of
 what's printed. They take the tables of words, signs and customers as given, and suppose that memory
@@ -136,7 +147,8 @@ Nothing else is proved never to crash or hang, so the other rules hold only when
 - The answers to `discard`, and the pages after one, in a dozen more random games against the model.
 - The parsing of commands, and that her advice and a request's example work as they're printed.
 - That spaces around a lesson's `=` make no difference, on generated lines, both right and wrong.
-- That what you're told to try after a misreading would help.
+- That what you're told to try after a misreading would help her read it. The advice about a hint is
+  also followed, with every sign of the kind, to see that the game takes it just when it says so.
 - That the search for advice finds a move without the plain plan's help.
 - Which values she records when a tablet says one word in two ways.
 - `spell`, and that very long lines and long sittings don't stop the game.
@@ -146,4 +158,6 @@ Nothing else is proved never to crash or hang, so the other rules hold only when
   failure at each step of a save or a discard, and that two windows lose none of each other's saved
   changes. Windows take turns, but another program doesn't, so its edit in the very instant of a save
   can be lost.
+- That a pipe in your file's place isn't waited on, at whichever step of a save or of leaving it comes.
+- That `save` uses exactly the bytes that you typed, or else fails and makes no file.
 - The answers to `save`, the words on leaving, and that no file is touched until you name one.
