@@ -9,7 +9,7 @@ import server/scenarios {
 }
 import ./helpers { walkthrough }
 
-fn with_program(scene: fn()) { scenarios.run(main, autostart: false, scene) }
+pub fn with_program(scene: fn()) { scenarios.run(main, autostart: false, scene) }
 
 test "it answers each line until quit" with scenarios {
   with_program(() => {
