@@ -1,5 +1,5 @@
 import ./archive
-import ./helpers { answer_to, game_after, marks, walkthrough }
+import ./helpers { finish_by_asking, game_after, game_of, marks, walkthrough }
 
 fn told(game: Game, sign: Sign) -> Text { story(game, sign).lines()[4..].join(" ") }
 
@@ -60,18 +60,9 @@ test "a letter that's said to have been drawn as itself was" {
   expect archive.reread(game, 4).contains("| (o o) |")
 }
 
-// The game once these lines have been typed, each of which shelves a tablet.
-fn game_from(lines: [Text]) -> Game {
-  var game = Game.new()
-  for line in lines {
-    expect answer_to(edit game, line).contains("It goes on the shelf")
-  }
-
-  game
-}
-
 test "a hint that came after the letter is told after it" {
-  game = game_from(walkthrough()[..17].map(line => line.replace("barley", "mouth")))
+  lines = walkthrough()[..17].map(line => line.replace("barley", "mouth"))
+  game = game_of(lines.map(line => line[..]))
   expect told(game, :mouth)
     == `The mouth began as a picture, "sa". `
       + `It first said just "s" in "mas" (promise), for the sweethearts (tablet 6). `
@@ -83,11 +74,7 @@ test "a hint that came after the letter is told after it" {
 
 test "a hint on the tablet that made the letter is told just before it" {
   var game = Game.new()
-  while game.customer() is not none {
-    suggestion = answer_to(edit game, "ask").lines()[1]
-    expect answer_to(edit game, suggestion).contains("It goes on the shelf")
-  }
-
+  finish_by_asking(edit game)
   expect told(game, :eye)
     == `The eye began as a picture, "in". `
       + `It first said just "i" in "misk" (dream), for the weaver's child (tablet 15). `
@@ -98,14 +85,14 @@ test "a hint on the tablet that made the letter is told just before it" {
 }
 
 test "a sign that isn't a letter is told by date too" {
-  expect told(game_from(["practice seed jar=t ox=a", "practice jar jar=tu"]), :jar)
+  expect told(game_of(["practice seed jar=t ox=a", "practice jar jar=tu"]), :jar)
     == `The jar began as a picture, "tu". `
       + `It first said just "t" in "ta" (seed), in practice (tablet 1). `
       + `It lent its whole sound to "tu" (jar).`
 }
 
 test "a use can be told before the letter, after it, or both" {
-  game = game_from([
+  game = game_of([
     "practice goat star=ni woman=ma",
     "practice woman woman=m ox=a",
     "practice snake star=n ox=a",

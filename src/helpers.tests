@@ -62,8 +62,11 @@ pub fn game_after(served: Size) -> Game {
 // The game once these lines have each put a tablet on the shelf.
 pub fn game_of(lines: [Str]) -> Game {
   var game = Game.new()
-  for line in lines { _ = session.respond(edit game, line) }
-  if game.past().size != lines.size { panic("a tablet wasn't shelved") }
+  for line in lines {
+    expect answer_to(edit game, line).contains("It goes on the shelf")
+  }
+
+  expect game.past().size == lines.size
   game
 }
 
@@ -75,3 +78,17 @@ pub fn answer_to(edit game: Game, line: Str) -> Text {
     :save(_) => panic("saving takes a sitting")
   }
 }
+
+// The line that `ask` says to type.
+pub fn suggested_line(edit game: Game) -> Text { answer_to(edit game, "ask").lines()[1] }
+
+// Types whatever `ask` suggests until everyone is served. Each line has to shelve a tablet.
+pub fn finish_by_asking(edit game: Game) {
+  while game.customer() is not none {
+    line = suggested_line(edit game)
+    expect answer_to(edit game, line).contains("It goes on the shelf")
+  }
+}
+
+// The text's words, with one space between each and the next.
+pub fn on_one_line(text: Str) -> Text { text.words().list().join(" ") }

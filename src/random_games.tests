@@ -4,14 +4,12 @@ import ./commands { as_typed }
 import ./conventions { Mark }
 import ./customers { customers }
 import ./game { Game, Move }
-import ./helpers { answer_to, random_spelling }
+import ./helpers { answer_to, on_one_line, random_spelling, suggested_line }
 import ./language { Word }
 import ./model { Model, Verdict }
 import ./model_pages
 import ./shelf_text
 import ./signs { Role, Sign }
-
-fn on_one_line(text: Str) -> Text { text.words().list().join(" ") }
 
 // The words of a page, without the top and bottom edges of its tablets.
 fn content(page: Str) -> Text {
@@ -49,7 +47,7 @@ fn random_line(edit rng: random.Rng, edit game: Game, model: Model, practice_in_
     return "practice {word.name} {as_typed(attempt(edit rng, model, word))}"
   }
 
-  if rng.below(3) == 0 { return answer_to(edit game, "ask").lines()[1] }
+  if rng.below(3) == 0 { return suggested_line(edit game) }
   "write {as_typed(attempt(edit rng, model, customers[model.served].wants))}"
 }
 

@@ -4,7 +4,7 @@ import ./apprentice { read_aloud }
 import ./commands { as_typed }
 import ./conventions { Mark, Tablet, knows }
 import ./game { Game }
-import ./helpers { answer_to, game_after, random_spelling }
+import ./helpers { answer_to, game_after, on_one_line, random_spelling }
 import ./language { Word, words_that_sound_like }
 import ./narration { glossed }
 import ./signs { Role, Sign, Value }
@@ -81,7 +81,7 @@ fn careless_marks(edit rng: random.Rng, past: [Tablet], spelling: [Value]) -> Li
 
 // What the player is told to do, on one line, if the line's tablet is misread.
 fn advice_for(edit game: Game, line: Str) -> Text? {
-  text = answer_to(edit game, line).words().list().join(" ")
+  text = on_one_line(answer_to(edit game, line))
   "{try text.cut_text("You smooth the clay over. ").1}"
 }
 

@@ -1,9 +1,7 @@
-import ./helpers { answer_to, game_after, game_of }
+import ./helpers { answer_to, finish_by_asking, game_after, game_of, on_one_line }
 
 // The answer to a line, with its lines joined by spaces.
-fn answer_in(take game: Game, line: Str) -> Text {
-  answer_to(edit game, line).words().list().join(" ")
-}
+fn answer_in(take game: Game, line: Str) -> Text { on_one_line(answer_to(edit game, line)) }
 
 fn answer(served: Size, line: Str) -> Text { answer_in(game_after(served), line) }
 
@@ -147,11 +145,7 @@ test "typing what she suggests finishes the game, even after a wasteful start" {
     expect answer_to(edit game, line).contains("It goes on the shelf")
   }
 
-  while game.customer() is not none {
-    suggestion = answer_to(edit game, "ask").lines()[1]
-    expect answer_to(edit game, suggestion).contains("It goes on the shelf")
-  }
-
+  finish_by_asking(edit game)
   expect game.past().size > game.served()
   expect answer_to(edit game, "ask").starts_with("Nobody is waiting")
 }
