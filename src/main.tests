@@ -7,6 +7,7 @@ import server/scenarios {
   CommandResult, becomes_true, power_loss, read_file, run_command, set_disk_fault, start_command,
   write_file,
 }
+import ./expected { goodbye, heading, plain_goodbye, unsaved_goodbye, warning }
 import ./helpers { walkthrough }
 
 pub fn with_program(scene: fn()) { scenarios.run(main, autostart: false, scene) }
@@ -48,7 +49,7 @@ test "on a terminal, it answers a line before it reads the next" with scenarios 
 }
 
 test "with nothing to lose, the end of the input is the same as quit" with scenarios {
-  with_program(() => expect run_command("").stdout.ends_with("\n\nYou put down the reed.\n"))
+  with_program(() => expect run_command("").stdout.ends_with("\n\n{plain_goodbye}"))
 }
 
 test "a line that isn't text is just a slip" with scenarios {
@@ -57,8 +58,6 @@ test "a line that isn't text is just a slip" with scenarios {
     expect run.exit_code == 0 and run.stdout.contains("Customer 2 of 21")
   })
 }
-
-const heading = "The First Scribe shelf\n"
 
 test "a missing file is created, and with no tablets the game opens as a new one" with scenarios {
   with_program(() => {
@@ -110,9 +109,7 @@ test "a finished game opens from a file that was typed by hand, and leaves it as
 
     expect run.stdout.contains("Tablet 2, written for the ferrywoman: fish=ka star=ni\n")
     expect run.stdout.contains("It lent its whole sound to the name Kani,")
-    expect run.stdout.ends_with(
-      "reuse the clay.\n\nYour shelf is kept in done.txt.\nYou put down the reed.\n"
-    )
+    expect run.stdout.ends_with("reuse the clay.\n\n{goodbye("done.txt")}")
     expect read_file("done.txt") == text
   })
 }
@@ -186,8 +183,6 @@ const first_day = """
 
   """
 
-const goodbye = "Your shelf is kept in mine.txt.\nYou put down the reed.\n"
-
 test "each tablet is saved with no extra words, and I go on as if I had never left" with scenarios {
   with_program(() => {
     second_day = "tablets\nread 3\nask\nox=a barley fish\n"
@@ -195,16 +190,16 @@ test "each tablet is saved with no extra words, and I go on as if I had never le
     (first_part, some(rest)) = unbroken.cut_text("> tablets\n") else panic("it wasn't echoed")
     [second_part, _, parting] = rest.split_text("> quit\n").list() else panic("it didn't warn")
     expect run_command("mine.txt", input: first_day)
-      == CommandResult { stdout: first_part + goodbye }
+      == CommandResult { stdout: first_part + goodbye("mine.txt") }
     expect read_file("mine.txt") == heading + eight_tablets
 
     request = first_part.cut_text("--- Customer 8").1 else panic("the well digger didn't come")
-    letters = parting.trim_suffix("You put down the reed.\n\n")
+    letters = parting.trim_suffix("{plain_goodbye}\n")
     expect letters.contains("It became a letter in")
     expect run_command("mine.txt", input: second_day + "save\nquit\n") == CommandResult {
       stdout: "THE FIRST SCRIBE\n\nWelcome back. Your shelf holds 8 tablets.\n\n"
         + "--- Customer 8{request}> tablets\n{second_part}"
-        + "> save\n\nYour shelf is kept in mine.txt.\n\n> quit\n{letters}{goodbye}\n",
+        + "> save\n\nYour shelf is kept in mine.txt.\n\n> quit\n{letters}{goodbye("mine.txt")}\n",
     }
 
     expect read_file("mine.txt") == "{heading}{eight_tablets}write ox=a barley fish\n"
@@ -228,13 +223,15 @@ test "tablets that I discard are still gone when I come back" with scenarios {
 
     expect run_command("mine.txt", input: "discard 4\ndiscard 2\nquit\n").stdout.ends_with(
       "> discard 4\n\nYou soak tablet 4 and reuse the clay.\n\n"
-        + "> discard 2\n\nYou soak tablet 2 and reuse the clay.\n\n> quit\n\n{goodbye}\n"
+        + "> discard 2\n\nYou soak tablet 2 and reuse the clay.\n\n> quit\n\n{goodbye("mine.txt")}\n"
     )
 
     output = run_command("mine.txt", input: "discard 2\n").stdout
     expect output.contains("Your shelf holds 3 tablets.")
     expect output.contains("  Noticed   fish=ka woman=ma\n  Adopted   star=ni\n")
-    expect output.ends_with("a customer's record, so it stays on the shelf.\n\n{goodbye}")
+    expect output.ends_with(
+      "a customer's record, so it stays on the shelf.\n\n{goodbye("mine.txt")}"
+    )
     expect read_file("mine.txt")
       == "{heading}write ox\nwrite fish=ka star=ni\nwrite woman=ma star=ni\n"
   })
@@ -246,13 +243,10 @@ fn expect_dialogue(turns: [(Str, Str)]) {
   answers = run.stdout.split_text("\n> ").list()[1..]
   expect run.exit_code == 0 and answers.size == turns.size
   for at, (line, ending) in turns {
-    expect answers[at].starts_with("{line}\n") and answers[at].trim_end().ends_with("\n\n{ending}")
+    expect answers[at].starts_with("{line}\n")
+    expect answers[at].trim_end().ends_with("\n\n{ending.trim_end()}")
   }
 }
-
-const warning = "Your shelf isn't saved. Type save and a name, or quit again to leave."
-
-const unsaved_goodbye = "Your shelf wasn't saved.\nYou put down the reed."
 
 const ferrywoman_example = """
   A name can't be drawn, but a fish is "ka" and a star is "ni". Give Nisaba a
@@ -275,7 +269,7 @@ test "a game with no file can be saved under one name and then another" with sce
       ("write fish=ka star=ni", "Borrow two pictures for their sounds again."),
       ("save My Shelf", "Your shelf is kept in My Shelf."),
       ("save First", "There's already a file called First. Choose another name."),
-      ("quit", "Your shelf is kept in My Shelf.\nYou put down the reed."),
+      ("quit", goodbye("My Shelf")),
     ])
 
     expect read_file("taken.txt") == "a shopping list\n"
@@ -302,8 +296,8 @@ test "a name that isn't UTF-8, or that holds U+FFFD, is a failed save" with scen
     run = run_command("", input: concat(["ox\nsave ", name, "\nquit\nsave café\nsave ", name]))
     refusal = "Your shelf couldn't be saved to caf\u{fffd}. Type save and another name."
     expect run.stdout.ends_with(
-      "\n{refusal}\n\n> quit\n\n{warning}\n\n> save café\n\nYour shelf is kept in café.\n\n"
-        + "> save caf\u{fffd}\n\n{refusal}\n\nYour shelf is kept in café.\nYou put down the reed.\n"
+      "\n{refusal}\n\n> quit\n\n{warning}\n> save café\n\nYour shelf is kept in café.\n\n"
+        + "> save caf\u{fffd}\n\n{refusal}\n\n{goodbye("café")}"
     )
 
     expect files_made() == ["café"]
@@ -342,13 +336,9 @@ test "save uses just the bytes that I typed, or else fails and makes no file" wi
 
 test "I can leave without saving, by a second quit or the end of the input" with scenarios {
   with_program(() => {
-    expect_dialogue([
-      ("write ox", ferrywoman_example),
-      ("exit", warning),
-      ("quit", "You put down the reed."),
-    ])
+    expect_dialogue([("write ox", ferrywoman_example), ("exit", warning), ("quit", plain_goodbye)])
     expect_dialogue([("write ox", "{ferrywoman_example}\n\n{unsaved_goodbye}")])
-    expect_dialogue([("write ox", ferrywoman_example), ("quit", "{warning}\n\n{unsaved_goodbye}")])
+    expect_dialogue([("write ox", ferrywoman_example), ("quit", "{warning}\n{unsaved_goodbye}")])
   })
 }
 
@@ -359,9 +349,9 @@ test "at the end of the input, I see my letters before I'm told that they weren'
     output = run_command("", input).stdout
     after_quit = run_command("", input: "{input}quit\nquit\n").stdout.split_text("> quit\n")
     parting = after_quit.last() else panic("it wasn't echoed")
-    letters = parting.trim_suffix("You put down the reed.\n\n")
+    letters = parting.trim_suffix("{plain_goodbye}\n")
     expect letters.contains("It became a letter in")
-    expect output.ends_with("{letters}{unsaved_goodbye}\n")
+    expect output.ends_with("{letters}{unsaved_goodbye}")
   })
 }
 
@@ -420,7 +410,9 @@ fn expect_honest(window: CommandResult, tablet: Str) {
 
   // If the other window has added to the file since, the goodbye depends on which came first.
   is_overtaken = is_saved and text.lines().last() != tablet
-  if not is_overtaken { expect window.stdout.ends_with(goodbye) == is_saved }
+  if not is_overtaken {
+    expect window.stdout.ends_with(goodbye("mine.txt")) == is_saved
+  }
 }
 
 test "two windows that start and save at once don't lose a tablet that either saved"
@@ -518,8 +510,8 @@ test "whenever my file is removed, leaving says either where my shelf is or that
     if not run.stdout.contains("Welcome back.") { return }  // It was gone before it was opened.
     ending = run.stdout.trim_end()
     expect run.exit_code == 0
-    expect ending.ends_with(goodbye.trim_end())
-      or ending.ends_with(unsaved_goodbye)
-      or ending.ends_with("{warning}\n\n> quit\n\nYou put down the reed.")
+    expect ending.ends_with(goodbye("mine.txt").trim_end())
+      or ending.ends_with(unsaved_goodbye.trim_end())
+      or ending.ends_with("{warning}\n> quit\n\n{plain_goodbye.trim_end()}")
   })
 }

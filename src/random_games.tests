@@ -3,6 +3,7 @@ import random
 import ./commands { as_typed }
 import ./conventions { Mark }
 import ./customers { customers }
+import ./expected { heading }
 import ./game { Game, Move }
 import ./helpers { answer_to, on_one_line, random_spelling, suggested_line }
 import ./language { Word }
@@ -141,7 +142,7 @@ test "a random game goes as the model says, and its pages tell what happened" {
 test "a random game's text has the lines that were shelved, and gives the same game back" {
   set_time_limit(120s)
   var game = Game.new(), model = Model {}, rng = random.new(each(0..6))
-  var text = "The First Scribe shelf\n", turns_after_ending = 0
+  var text: Text = heading, turns_after_ending = 0
   practice_in_ten = each(1, 8)
   while turns_after_ending < 40 {
     shelved = model.shelf.size

@@ -1,15 +1,17 @@
 import file_details
 import io
 import system { FakeDisk }
+import ./expected { goodbye, heading, plain_goodbye, unsaved_goodbye, warning }
 
 with Fs, Disk, FileInfo, FileControl = FakeDisk.new()
 
-const heading = "The First Scribe shelf\n"
 const complaint = "Your shelf couldn't be saved to mine. Type save and another name.\n"
 
 fn sit_down() -> Sitting { Sitting.open("mine", "mine") }
 
 fn Sitting.answer(edit self, line: Str) -> Text { @respond(line).text }
+
+fn last_reply(text: Str) -> Reply { Reply { text, is_last: true } }
 
 test "after a save fails, play goes on, and the next tablet tries again with all that's unsaved" {
   var sitting = sit_down(), fileless = Sitting.new()
@@ -135,32 +137,19 @@ test "a name may be a path, and is shown whole however long it is" {
   expect Fs.files.keys() == [name]
 }
 
-const warning = Reply {
-  text: "Your shelf isn't saved. Type save and a name, or quit again to leave.\n",
-}
-
-const plain_goodbye = Reply { text: "You put down the reed.\n", is_last: true }
-
-const unsaved_goodbye = "Your shelf wasn't saved.\nYou put down the reed.\n"
-
-const goodbye = Reply {
-  text: "Your shelf is kept in mine.\nYou put down the reed.\n",
-  is_last: true,
-}
-
 test "with no tablet to lose, quit leaves at once" {
   var fileless = Sitting.new(), sitting = sit_down()
-  expect fileless.respond("quit") == plain_goodbye
-  expect sitting.respond("quit") == goodbye
+  expect fileless.respond("quit") == last_reply(plain_goodbye)
+  expect sitting.respond("quit") == last_reply(goodbye("mine"))
 }
 
 test "only a second quit on the very next line leaves a tablet unsaved" {
   var sitting = Sitting.new()
   _ = sitting.answer("ox")
-  expect sitting.respond(each("quit", "exit")) == warning
+  expect sitting.respond(each("quit", "exit")) == Reply { text: warning }
   _ = sitting.answer(each("", "look", "dance", "quit now", "save", "save nowhere/x", "fish"))
-  expect sitting.respond("quit") == warning
-  expect sitting.respond(each("quit", " EXIT ")) == plain_goodbye
+  expect sitting.respond("quit") == Reply { text: warning }
+  expect sitting.respond(each("quit", " EXIT ")) == last_reply(plain_goodbye)
 }
 
 test "a shelf isn't said to be kept until its last tablet is saved" {
@@ -170,9 +159,9 @@ test "a shelf isn't said to be kept until its last tablet is saved" {
   expect sitting.answer("save") == complaint
   Fs.free_bytes = 1_000_000
   expect sitting.leave() == unsaved_goodbye
-  expect sitting.respond("quit") == warning
+  expect sitting.respond("quit") == Reply { text: warning }
   _ = sitting.answer(each("save", "fish=ka star=ni"))
-  expect sitting.respond("quit") == goodbye
+  expect sitting.respond("quit") == last_reply(goodbye("mine"))
 }
 
 // The ways in which something else can spoil the game's file.
@@ -197,15 +186,15 @@ test "leaving looks at the file again, and doesn't write to it" {
   spoil(each(Mishap.all))
   before = copy Fs.files
   expect sitting.leave() == unsaved_goodbye
-  expect sitting.respond("quit") == warning
-  expect sitting.respond("quit") == plain_goodbye
+  expect sitting.respond("quit") == Reply { text: warning }
+  expect sitting.respond("quit") == last_reply(plain_goodbye)
   expect Fs.files == before
 }
 
 test "an empty shelf whose file was spoiled has nothing to lose, but isn't said to be kept" {
   var sitting = sit_down()
   spoil(each(Mishap.all))
-  expect sitting.leave() == plain_goodbye.text and sitting.respond("quit") == plain_goodbye
+  expect sitting.leave() == plain_goodbye and sitting.respond("quit") == last_reply(plain_goodbye)
 }
 
 test "a shelf whose file was removed is kept again under a new name, or if the file comes back" {
@@ -213,10 +202,10 @@ test "a shelf whose file was removed is kept again under a new name, or if the f
   _ = sitting.answer("ox")
   _ = sitting.answer("save first")
   io.rename("first", "moved")
-  expect sitting.respond("quit") == warning
+  expect sitting.respond("quit") == Reply { text: warning }
   if each(false, true) {
     _ = sitting.answer("save mine")
-    expect sitting.respond("quit") == goodbye
+    expect sitting.respond("quit") == last_reply(goodbye("mine"))
   } else {
     io.rename("moved", "first")
     expect sitting.answer("quit").starts_with("Your shelf is kept in first.\n")
@@ -228,7 +217,7 @@ test "a failed save with nothing new to save leaves my shelf kept" {
   _ = sitting.answer("ox")
   Fs.free_bytes = 0
   expect sitting.answer("save") == complaint
-  expect sitting.respond("quit") == goodbye
+  expect sitting.respond("quit") == last_reply(goodbye("mine"))
 }
 
 test "once a second window has added to the file, only that one says that its shelf is kept" {
@@ -236,8 +225,9 @@ test "once a second window has added to the file, only that one says that its sh
   _ = first.answer("ox")
   var second = sit_down()
   _ = second.answer("practice seed jar=t ox=a")
-  expect first.respond("quit") == warning and first.respond("quit") == plain_goodbye
-  expect second.respond("quit") == goodbye
+  expect first.respond("quit") == Reply { text: warning }
+    and first.respond("quit") == last_reply(plain_goodbye)
+  expect second.respond("quit") == last_reply(goodbye("mine"))
 }
 
 const seed = "practice seed jar=t ox=a"
@@ -247,7 +237,7 @@ test "with no file, quit just leaves once the last tablet is discarded" {
   var sitting = Sitting.new()
   _ = sitting.answer(seed)
   expect sitting.answer("DISCARD 1") == soaked
-  expect sitting.respond("quit") == plain_goodbye and Fs.files.is_empty()
+  expect sitting.respond("quit") == last_reply(plain_goodbye) and Fs.files.is_empty()
 }
 
 test "a discarded tablet's line is gone from the file by the time that I'm answered" {
@@ -255,7 +245,7 @@ test "a discarded tablet's line is gone from the file by the time that I'm answe
   for line in [seed, "ox"] { _ = sitting.answer(line) }
   expect sitting.answer("discard 1") == soaked
   expect io.read_text("mine") == "{heading}write ox\n"
-  expect sitting.respond("quit") == goodbye
+  expect sitting.respond("quit") == last_reply(goodbye("mine"))
 }
 
 test "a discard that's refused leaves the game alone, and even a file that was typed by hand" {
@@ -274,9 +264,10 @@ test "after a discard fails to be saved, even an empty shelf is unsaved until a 
   Fs.free_bytes = 1_000_000
   expect sitting.answer("discard 1") == "There's no tablet 1 on the shelf.\n"
   expect io.read_text("mine") == "{heading}{seed}\n"
-  expect sitting.leave() == unsaved_goodbye and sitting.respond("quit") == warning
+  expect sitting.leave() == unsaved_goodbye and sitting.respond("quit") == Reply { text: warning }
   _ = sitting.answer(each("save", "ox"))
-  expect not io.read_text("mine").contains(seed) and sitting.respond("quit") == goodbye
+  expect not io.read_text("mine").contains(seed)
+    and sitting.respond("quit") == last_reply(goodbye("mine"))
 }
 
 test "a shelf stays unsaved when it's back to the size of its file, or to the same tablets" {
@@ -284,7 +275,8 @@ test "a shelf stays unsaved when it's back to the size of its file, or to the sa
   _ = sitting.answer(seed)
   Fs.free_bytes = 0
   for line in ["discard 1", each("ox", seed)] { expect sitting.answer(line).ends_with(complaint) }
-  expect sitting.respond("quit") == warning and sitting.respond("quit") == plain_goodbye
+  expect sitting.respond("quit") == Reply { text: warning }
+    and sitting.respond("quit") == last_reply(plain_goodbye)
 }
 
 test "a discard leaves a second window's tablets alone, and isn't undone by that window" {

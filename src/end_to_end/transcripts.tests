@@ -1,5 +1,6 @@
 // Whole sittings, compared byte for byte with the transcripts in test/transcripts.
 import server/scenarios { CommandResult, run_command, write_file }
+import ../expected { heading }
 import ../helpers { walkthrough }
 import ../main { with_program }
 
@@ -15,7 +16,7 @@ fn expect_transcript(name: Str, arguments: Str = "") {
 
 // The text of a file in which the walkthrough has served this many customers.
 fn shelf_after(served: Size) -> Text {
-  "The First Scribe shelf\n" + walkthrough()[..served].map(tablet => "write {tablet}\n").join("")
+  heading + walkthrough()[..served].map(tablet => "write {tablet}\n").join("")
 }
 
 test "help, words and a script with no letters" with scenarios {
@@ -47,7 +48,7 @@ test "a letter's tablets can't be discarded, and a lesson brings its picture bac
   with_program(() => {
     write_file(
       "mine",
-      shelf_after(0) + """
+      heading + """
         practice seed jar=t ox=a
         practice woman woman=m ox=a
         practice snake star=n ox
