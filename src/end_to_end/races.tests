@@ -8,6 +8,27 @@ import server/scenarios {
 import ../expected { goodbye, heading, plain_goodbye, unsaved_goodbye, warning }
 import ../main { with_program }
 
+// No sitting here gets as far as this file operation.
+const last_operation = 60
+
+// A sync that stalls for 30 s counts as a failing disk, which crashes.tests covers.
+const longest_pause = 5s
+
+// Each operation's number is another run of the test that asks for it.
+fn each_operation() -> Int { each(1..=last_operation) }
+
+// Pauses `sitting` just before that file operation, while `intruder` runs. The intruder has no
+// result if the sitting ended first.
+fn interrupt<A, B>(
+  operation: Int,
+  sitting: concurrent fn() -> A,
+  intruder: concurrent fn() -> B,
+) -> (A, B?) {
+  (first, second) = sim.pause_at_file_operation(operation, longest_pause, sitting, _ => intruder())
+  if operation == last_operation { expect second is none }  // So no operation was left out.
+  (first, second)
+}
+
 fn keep_one_tablet(tablet: Str, is_named_at_start: Bool) -> CommandResult {
   if is_named_at_start { return run_command("mine.txt", input: tablet) }
   run_command("", input: "{tablet}\nsave mine.txt")
@@ -32,16 +53,14 @@ test "two windows that start and save at once don't lose a tablet that either sa
   set_time_limit(120s)
   (mine, theirs) = ("write ox", "practice seed jar=t ox=a")
   (names_mine, names_theirs) = (each(true, false), each(true, false))
-  operation = each(1..=60)
+  operation = each_operation()
   with_program(() => {
-    (first, second) = sim.pause_at_file_operation(
+    (first, second) = interrupt(
       operation,
-      5s,  // A sync that stalls for 30 s counts as a failing disk, which the test above covers.
       () => keep_one_tablet(mine, names_mine),
-      _ => keep_one_tablet(theirs, names_theirs),
+      () => keep_one_tablet(theirs, names_theirs),
     )
 
-    if operation == 60 { expect second is none }  // So no operation was left out.
     expect_honest(first, mine)
     if second is some(other) { expect_honest(other, theirs) }
     expect run_command("mine.txt").stdout.contains("Welcome back.")
@@ -51,18 +70,16 @@ test "two windows that start and save at once don't lose a tablet that either sa
 test "when one window discards as another writes, the file has just the changes that were saved"
     with scenarios {
   set_time_limit(120s)
-  (is_discard_first, operation) = (each(true, false), each(1..=40))
+  (is_discard_first, operation) = (each(true, false), each_operation())
   with_program(() => {
     seed = "practice seed jar=t ox=a\n"
     write_file("mine.txt", heading + seed)
-    (first, second) = sim.pause_at_file_operation(
+    (first, second) = interrupt(
       operation,
-      5s,
       () => run_command("mine.txt", input: if is_discard_first { "discard 1" } else { "ox" }),
-      _ => run_command("mine.txt", input: if is_discard_first { "ox" } else { "discard 1" }),
+      () => run_command("mine.txt", input: if is_discard_first { "ox" } else { "discard 1" }),
     )
 
-    if operation == 40 { expect second is none }  // So no operation was left out.
     windows = [some(first), second].filter_map(window => window?.stdout)
     saved = windows.filter(output => not output.contains("couldn't be saved"))
     expect not saved.is_empty()
@@ -78,24 +95,22 @@ test "a pipe that takes my file's place at any step of a save, or of leaving, is
     with scenarios {
   set_time_limit(120s)
   (name, line) = (each("mine.txt", "link"), each("ox", "discard 1", "save"))
-  operation = each(1..=40)
+  operation = each_operation()
   with_program(() => {
     write_file("mine.txt", "{heading}practice seed jar=t ox=a\n")
     file_details.make_symlink("mine.txt", "link")
     file_details.make_pipe("pipe", 0o666)
     player = start_command(name, has_terminal: true)
     expect becomes_true(1s, () => player.terminal_output().contains("Welcome back."))
-    (exit_code, swap) = sim.pause_at_file_operation(
+    (exit_code, swap) = interrupt(
       operation,
-      5s,
       () => {
         player.type_text("{line}\nquit\nquit\n")
         player.wait_for_exit(1m)
       },
-      _ => io.rename("pipe", "mine.txt"),
+      () => io.rename("pipe", "mine.txt"),
     )
 
-    if operation == 40 { expect swap is none }  // So no operation was left out.
     expect exit_code == 0
     output = player.terminal_output()
     if operation == 1 { expect output.contains("couldn't be saved to {name}.") }
@@ -108,17 +123,12 @@ test "whenever my file is removed, leaving says either where my shelf is or that
     with scenarios {
   set_time_limit(120s)
   input = each("quit", "quit\nquit", "ox", "ox\nquit", "look")
-  operation = each(1..=40)
+  operation = each_operation()
   with_program(() => {
     write_file("mine.txt", "{heading}practice seed jar=t ox=a\n")
-    (run, removal) = sim.pause_at_file_operation(
-      operation,
-      5s,
-      () => run_command("mine.txt", input),
-      _ => io.remove("mine.txt"),
-    )
+    (run, removal) =
+      interrupt(operation, () => run_command("mine.txt", input), () => io.remove("mine.txt"))
 
-    if operation == 40 { expect removal is none }           // So no operation was left out.
     if not run.stdout.contains("Welcome back.") { return }  // It was gone before it was opened.
     ending = run.stdout.trim_end()
     expect run.exit_code == 0
