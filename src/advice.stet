@@ -1,4 +1,4 @@
-// Finds a way forward for a player who is stuck.
+// The advice that `ask` gives: a way forward for a player who is stuck.
 import ./apprentice { read_aloud }
 import ./conventions { Mark, Tablet, is_letter, is_progress, knows, words_using }
 import ./customers { Customer, customers }

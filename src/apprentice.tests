@@ -1,5 +1,5 @@
 import random
-import ./helpers { every_value, marks, random_spelling, taught }
+import ./helpers { every_value, marks, random_spelling, past_using }
 import ./signs { Sign }
 
 fn heard(past: [Tablet], text: Str) -> Text {
@@ -26,20 +26,20 @@ test "a hint at the end picks between words that sound alike" {
 }
 
 test "an adopted use needs no lesson, but a lone picture is still a picture" {
-  past = taught("fish=ka star=ni jar=hint", 2)
+  past = past_using("fish=ka star=ni jar=hint", 2)
   expect heard(past, "fish star") == "kani"
   expect heard(past, "fish jar") == "debt"
   expect heard(past, "fish") == "fish"
 }
 
 test "a sign with two sounds can leave her torn, until a lesson settles it" {
-  past = taught("woman=ma mouth=sa mouth=s", 2)
+  past = past_using("woman=ma mouth=sa mouth=s", 2)
   expect heard(past, "woman mouth") == "promise or porridge"
   expect heard(past, "woman mouth=s") == "promise"
 }
 
 test "of two ways to say one word, she records the whole sound, which wears nothing down" {
-  past = taught("snake=na snake=n ox=a ox=hint", 2)
+  past = past_using("snake=na snake=n ox=a ox=hint", 2)
   expect read_aloud(past, marks("snake ox")) is :understood(reading)
     and reading.values.map(value => value.lesson()) == ["snake=na", "ox=hint"]
   expect read_aloud(past, marks("snake=n ox")) is :understood(reading)
@@ -47,7 +47,7 @@ test "of two ways to say one word, she records the whole sound, which wears noth
 }
 
 test "a letter has its old values only by a lesson" {
-  past = taught("fish=k", 3) + taught("fish=ka star=ni", 2)
+  past = past_using("fish=k", 3) + past_using("fish=ka star=ni", 2)
   expect heard(past, "fish") == "fish=k?"
   expect heard(past, "fish star") == "fish=k star=ni?"
   expect heard(past, "fish=ka star") == "kani"
@@ -104,16 +104,16 @@ fn expect_model_reading(past: [Tablet], written: [Mark]) {
 
 test "every short tablet reads as a plain model says" {
   set_time_limit(120s)
-  past = taught("fish=ka fish=k woman=ma woman=hint mouth=sa mouth=s jar=tu jar=t jar=hint", 2)
-    + taught("star=ni star=hint", 2)
-    + taught("ox=a", 3)
+  past = past_using("fish=ka fish=k woman=ma woman=hint mouth=sa mouth=s jar=tu jar=t jar=hint", 2)
+    + past_using("star=ni star=hint", 2)
+    + past_using("ox=a", 3)
   choices = marks("fish woman mouth jar star ox hand hand=ku star=n ox=picture boat=hint")
   expect_model_reading(past, List.filled_by(each(1..=3), _ => choices[each(0..choices.size)]))
 }
 
 // Each value has worked in no word, or in up to three.
 fn random_past(edit rng: random.Rng) -> List<Tablet> {
-  every_value().flat_map(value => taught(value.lesson(), rng.below(4)))
+  every_value().flat_map(value => past_using(value.lesson(), rng.below(4)))
 }
 
 test "a tablet as long as any word reads as the model says, whatever she has learned" (seed: u64) {

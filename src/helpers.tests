@@ -12,7 +12,7 @@ pub fn marks(text: Str) -> List<Mark> {
 }
 
 // A past in which each of these lessons has worked in this many different words.
-pub fn taught(lessons: Str, times: Size) -> List<Tablet> {
+pub fn past_using(lessons: Str, times: Size) -> List<Tablet> {
   values =
     marks(lessons).filter_map(mark => mark.lesson.map(role => Value { sign: mark.sign, role }))
   Word.all[..times].map(word => Tablet { marks: [], reading: Reading { word, values } })

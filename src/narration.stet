@@ -127,7 +127,7 @@ pub fn reading_scene(past: [Tablet], marks: [Mark], outcome: Outcome) -> Text {
   clay + paragraph("Nisaba reads: {speech(outcome)}")
 }
 
-fn hint_advice(game: Game, marks: [Mark], meant: Word) -> Text {
+fn hint_remedy(game: Game, marks: [Mark], meant: Word) -> Text {
   "A hint of the kind {meant.kind.name} would settle it, " + match hints.find(game, marks, meant) {
     :add(_) => "as the last sign."
     :not_drawn_yet => "but you can't draw a sign of that kind yet."
@@ -137,9 +137,9 @@ fn hint_advice(game: Game, marks: [Mark], meant: Word) -> Text {
 
 // What to try after a tablet wasn't read as it was meant.
 pub fn remedy(game: Game, marks: [Mark], outcome: Outcome, meant: Word) -> Text {
-  advice = match outcome {
+  next_try = match outcome {
     :torn(words) if words.all(word => word.sounds == meant.sounds) =>
-      hint_advice(game, marks, meant)
+      hint_remedy(game, marks, meant)
     :torn(words) if words.has(meant) => "A lesson can tell her which value a sign has here."
     :puzzled(_) if marks.any(mark => mark.lesson == :picture) =>
       "A picture can be read only when it stands alone."
@@ -150,7 +150,7 @@ pub fn remedy(game: Game, marks: [Mark], outcome: Outcome, meant: Word) -> Text 
     :torn(_) | :puzzled(_) | :understood(_) => "It should say {glossed(meant)}."
   }
 
-  paragraph("You smooth the clay over. {advice}")
+  paragraph("You smooth the clay over. {next_try}")
 }
 
 fn wearing_down(past: [Tablet], sign: Sign) -> Text {

@@ -18,20 +18,20 @@ data Plan {
   lessons: List<Mark>,  // The marks of the answer that no course covers.
 }
 
-fn taught(sign: Sign, role: Role) -> Mark { Mark { sign, lesson: role } }
+fn with_lesson(sign: Sign, role: Role) -> Mark { Mark { sign, lesson: role } }
 
 // The first customers come before every sound has a sign, but two lessons are enough for each.
 const first_answers: List<List<Mark>> = [
-  [taught(:ox, :picture)],
-  [taught(:fish, :whole_sound), taught(:star, :whole_sound)],
-  [taught(:woman, :whole_sound), taught(:star, :whole_sound)],
-  [taught(:fish, :whole_sound), taught(:jar, :hint)],
+  [with_lesson(:ox, :picture)],
+  [with_lesson(:fish, :whole_sound), with_lesson(:star, :whole_sound)],
+  [with_lesson(:woman, :whole_sound), with_lesson(:star, :whole_sound)],
+  [with_lesson(:fish, :whole_sound), with_lesson(:jar, :hint)],
 ]
 
 fn spelled(word: Word, signs: [Sign]) -> List<Mark> {
   word.sounds.bytes.map(sound => {
     sign = signs.first_where(sign => sign.word.sounds[0] == sound) else panic("a sound has no sign")
-    taught(sign, :first_sound)
+    with_lesson(sign, :first_sound)
   })
 }
 
@@ -55,7 +55,7 @@ fn plan_for(served: Size) -> Plan {
   var lessons = List<Mark>()
   if has_twin(word) {
     hint = signs.first_where(sign => sign.word.kind == word.kind) else panic("a kind has no sign")
-    lessons.push(taught(hint, :hint))
+    lessons.push(with_lesson(hint, :hint))
   }
 
   Plan {
@@ -74,7 +74,7 @@ spec fn is_sure(marks: [Mark], word: Word, served: Size) -> Bool {
 
 spec fn is_good_drill(drill: Drill, sign: Sign, served: Size) -> Bool {
   drill.marks.size <= 2
-    and drill.marks.has(taught(sign, :first_sound))
+    and drill.marks.has(with_lesson(sign, :first_sound))
     and is_sure(drill.marks, drill.word, served)
 }
 
@@ -92,7 +92,7 @@ spec fn is_good_plan(plan: Plan, customer: Customer, served: Size) -> Bool {
   plan.lessons.size <= (if customer.needs_letters { 0 } else { 2 })
     and (every mark in plan.answer {
       plan.lessons.has(mark)
-        or any course in plan.courses { mark == taught(course.sign, :first_sound) }
+        or any course in plan.courses { mark == with_lesson(course.sign, :first_sound) }
     })
     and (every course in plan.courses { is_good_course(course, served) })
     and is_sure(plan.answer, customer.wants, served)
@@ -111,7 +111,7 @@ fn check_course(course: Course, served: Size) -> Bool {
   [a, b, c, ..] = course.drills else return false
   a.word != b.word and a.word != c.word and b.word != c.word and course.drills.all(drill => {
     drill.marks.size <= max_new_lessons
-      and drill.marks.has(taught(course.sign, :first_sound))
+      and drill.marks.has(with_lesson(course.sign, :first_sound))
       and check_marks(drill.marks, drill.word, served)
   })
 }
@@ -122,7 +122,7 @@ fn check_plan(plan: Plan, customer: Customer, served: Size) -> Bool {
   plan.lessons.size <= (if customer.needs_letters { 0 } else { max_new_lessons })
     and plan.answer.all(
       mark => plan.lessons.has(mark)
-        or plan.courses.any(course => mark == taught(course.sign, :first_sound))
+        or plan.courses.any(course => mark == with_lesson(course.sign, :first_sound))
     )
     and plan.courses.all(course => check_course(course, served))
     and check_marks(plan.answer, customer.wants, served)

@@ -38,9 +38,9 @@ fn stumbles(past: [Tablet], marks: [Mark]) -> List<(Role, Role?)> {
   List.filled_by(marks.size, at => (attempt[at].role, marks[at].lesson))
 }
 
-// Checks the advice, and returns which of its kinds it was.
-fn expect_helpful(advice: Str, past: [Tablet], marks: [Mark], meant: Word) -> Text {
-  if advice.starts_with("A hint of the kind {meant.kind.name} would settle it") {
+// Checks the remedy, and returns which of its kinds it was.
+fn expect_helpful(remedy: Str, past: [Tablet], marks: [Mark], meant: Word) -> Text {
+  if remedy.starts_with("A hint of the kind {meant.kind.name} would settle it") {
     for sign in Sign.all.filter(sign => sign.word.kind == meant.kind) {
       expect candidates(past, marks + [Mark { sign, lesson: :hint }]) == [meant]
     }
@@ -48,22 +48,22 @@ fn expect_helpful(advice: Str, past: [Tablet], marks: [Mark], meant: Word) -> Te
     return "hint"
   }
 
-  if advice.starts_with("A lesson can tell her") {
+  if remedy.starts_with("A lesson can tell her") {
     expect a_lesson_would_help(past, marks, meant)
     return "lesson"
   }
 
-  if advice.starts_with("She takes a sign for a picture until she has a lesson") {
+  if remedy.starts_with("She takes a sign for a picture until she has a lesson") {
     expect stumbles(past, marks).has((:picture, none))
     return "untaught picture"
   }
 
-  if advice.starts_with("A picture can be read only when it stands alone") {
+  if remedy.starts_with("A picture can be read only when it stands alone") {
     expect marks.size > 1 and marks.any(mark => mark.lesson == :picture)
     return "taught picture"
   }
 
-  expect advice.starts_with("It should say {glossed(meant)}")
+  expect remedy.starts_with("It should say {glossed(meant)}")
   "word"
 }
 
@@ -80,22 +80,22 @@ fn careless_marks(edit rng: random.Rng, past: [Tablet], spelling: [Value]) -> Li
 }
 
 // What the player is told to do, on one line, if the line's tablet is misread.
-fn advice_for(edit game: Game, line: Str) -> Text? {
+fn remedy_for(edit game: Game, line: Str) -> Text? {
   text = on_one_line(answer_to(edit game, line))
   "{try text.cut_text("You smooth the clay over. ").1}"
 }
 
-// Practices a word, or the wrong word, and returns the kind of advice if the tablet failed.
+// Practices a word, or the wrong word, and returns the kind of remedy if the tablet failed.
 fn try_a_word(edit game: Game, edit rng: random.Rng) -> Text? {
   written = Word.all[rng.below(Word.all.size)]
   meant = if rng.below(4) == 0 { Word.all[rng.below(Word.all.size)] } else { written }
   marks =
     careless_marks(edit rng, game.past(), try random_spelling(edit rng, written, game.signs()))
-  advice = try advice_for(edit game, "practice {meant.name} {as_typed(marks)}")
-  expect_helpful(advice, game.past(), marks, meant)
+  remedy = try remedy_for(edit game, "practice {meant.name} {as_typed(marks)}")
+  expect_helpful(remedy, game.past(), marks, meant)
 }
 
-test "whatever she has learned, the advice for a tablet that fails would help" {
+test "whatever she has learned, the remedy for a tablet that fails would help" {
   set_time_limit(120s)
   var kinds = Set<Text>()
   for seed in 0..24 {
@@ -108,7 +108,7 @@ test "whatever she has learned, the advice for a tablet that fails would help" {
   expect kinds == Set.of(["hint", "lesson", "untaught picture", "taught picture", "word"])
 }
 
-// How the advice about a hint ought to end, found by typing the line with each sign as its hint.
+// How the remedy about a hint ought to end, found by typing the line with each sign as its hint.
 fn true_ending(game: Game, line: Str, meant: Word) -> Text {
   answers = Sign.all.filter(sign => sign.word.kind == meant.kind).map(sign => {
     var trial = copy game
@@ -140,9 +140,9 @@ test "in practice or for a customer, I'm simply told to add a hint just when I c
       typed = as_typed(careless_marks(edit rng, game.past(), spelling))
       is_wanted = game.customer()?.wants == meant
       line = if is_wanted { "write {typed}" } else { "practice {meant.name} {typed}" }
-      advice = advice_for(edit game, line) else continue
+      remedy = remedy_for(edit game, line) else continue
       ending =
-        advice.strip_prefix("A hint of the kind {meant.kind.name} would settle it, ") else continue
+        remedy.strip_prefix("A hint of the kind {meant.kind.name} would settle it, ") else continue
       expect ending == true_ending(game, line, meant)
       seen.add((is_wanted, "{ending}"))
     }

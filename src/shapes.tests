@@ -1,5 +1,5 @@
 import unicode
-import ./helpers { taught }
+import ./helpers { past_using }
 
 test "each stage of a sign is a neat box, narrower than the last" {
   sign = each(Sign.all)
@@ -14,8 +14,8 @@ test "no two letters look alike" {
 }
 
 test "only use for its first sound wears a sign down" {
-  expect shape_after(taught("fish=ka fish=hint", 5), :fish) == picture(:fish)
-  expect shape_after(taught("fish=k", 1), :fish) == picture(:fish)
-  expect shape_after(taught("fish=k", 2), :fish) == worn(:fish)
-  expect shape_after(taught("fish=k", 3), :fish) == letter_shape(:fish)
+  expect shape_after(past_using("fish=ka fish=hint", 5), :fish) == picture(:fish)
+  expect shape_after(past_using("fish=k", 1), :fish) == picture(:fish)
+  expect shape_after(past_using("fish=k", 2), :fish) == worn(:fish)
+  expect shape_after(past_using("fish=k", 3), :fish) == letter_shape(:fish)
 }

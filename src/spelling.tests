@@ -1,5 +1,5 @@
 import unicode
-import ./helpers { game_after, taught }
+import ./helpers { game_after, past_using }
 import ./language
 
 expect pronounce("Zoë") == "sui" and pronounce("Max") == "maks" and pronounce("O'Hara") == "uala"
@@ -33,8 +33,8 @@ test "a name is written in the player's letters" {
 }
 
 test "of two letters for a sound, the older is used" {
-  expect spell(taught("sun=a", 3) + taught("ox=a", 3), "a").contains("| ʘ |")
-  expect spell(taught("ox=a", 3) + taught("sun=a", 3), "a").contains("| ∀ |")
+  expect spell(past_using("sun=a", 3) + past_using("ox=a", 3), "a").contains("| ʘ |")
+  expect spell(past_using("ox=a", 3) + past_using("sun=a", 3), "a").contains("| ∀ |")
 }
 
 test "it says what can't be written" {
