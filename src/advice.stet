@@ -3,7 +3,7 @@ import ./apprentice { read_aloud }
 import ./conventions { Mark, Tablet, is_letter, is_progress, knows, words_using }
 import ./customers { Customer, customers }
 import ./game { Game, Move, max_new_lessons }
-import ./language { Word, words_that_sound_like }
+import ./language { Word }
 import ./plans
 import ./signs { Role, Value }
 
@@ -43,7 +43,7 @@ fn Toolkit.completions(self, start: [Value], rest: Str) -> List<List<Value>> {
 
 fn Toolkit.spellings(self, word: Word) -> List<List<Value>> {
   var found = @completions([], word.sounds)
-  if words_that_sound_like(word.sounds).size > 1 {
+  if word.has_twin() {
     hints = @values.filter(value => value.role == :hint and value.sign.word.kind == word.kind)
     found = found
       .flat_map(spelling => hints.map(hint => spelling + [hint]))
@@ -82,6 +82,19 @@ fn gain(past: [Tablet], word: Word, spelling: [Value], wanted_sounds: [Str]) -> 
   wearing.sum(value => 1 + 2 * words_using(past, value).size)
 }
 
+// The best spelling has the lowest rank. Wearing signs down counts most, since the last customers
+// need a letter for every sound, and the others' words can make them all without any practice. Of
+// spellings that do that equally, the easiest wins: the fewest new lessons, then the fewest signs.
+fn Toolkit.rank(
+  self,
+  past: [Tablet],
+  word: Word,
+  spelling: [Value],
+  wanted_sounds: [Str],
+) -> (Int, Int, Int) {
+  (-gain(past, word, spelling, wanted_sounds), @lessons(spelling), spelling.size)
+}
+
 // The sounds of the word that no sign can be used for yet, by `is_ready`.
 fn missing_sounds(word: Word, tools: Toolkit, is_ready: fn(Value) -> Bool) -> List<Str> {
   ready = tools.values.filter(value => value.role == :first_sound and is_ready(value))
@@ -95,9 +108,7 @@ fn tablet_for(game: Game, customer: Customer) -> Move? {
   tools = Toolkit.new(game, customer.needs_letters)
   wanted = missing_sounds(word, tools, value => is_letter(past, value.sign))
   spellings = tools.spellings(word)
-  best = try spellings.min_by(spelling => {
-    (-gain(past, word, spelling, wanted), tools.lessons(spelling), spelling.size)
-  })
+  best = try spellings.min_by(spelling => tools.rank(past, word, spelling, wanted))
 
   :write(marks_for(past, best))
 }
@@ -115,9 +126,8 @@ fn exercise_for(game: Game, customer: Customer) -> Move? {
     .filter(word => not customers.any(other => other.wants == word))
     .flat_map(word => tools.spellings(word).map(spelling => (word, copy spelling)))
     .filter(((word, spelling)) => gain(past, word, spelling, wanted) > 0)
-  (word, spelling) = try exercises.min_by(((word, spelling)) => {
-    (-gain(past, word, spelling, wanted), tools.lessons(spelling), spelling.size)
-  })
+  (word, spelling) =
+    try exercises.min_by(((word, spelling)) => tools.rank(past, word, spelling, wanted))
 
   :practice(word, marks_for(past, spelling))
 }

@@ -66,8 +66,7 @@ test "no way of playing gets the scribe stuck" {
 
 // Such a word takes at most two lessons, whatever she knows, so any sound can be made a letter.
 test "each sound is in three short words that need no hint" {
-  short =
-    Word.all.filter(word => word.sounds.size == 2 and words_that_sound_like(word.sounds).size == 1)
+  short = Word.all.filter(word => word.sounds.size == 2 and not word.has_twin())
   for sound in language.sounds.bytes { expect short.count(word => word.sounds.has(sound)) >= 3 }
 }
 

@@ -60,7 +60,7 @@ pub proof fn a_found_hint_settles_it(game: Game, marks: [Mark], meant: Word) {
   if game.customer() is some(waiting) { letters_need_no_hint(waiting, twin) }
 }
 
-// Twins are words that sound alike. The build works out these two facts from the tables.
+// The build works out these two facts about twins from the tables.
 const no_twin_needs_letters = customers.all(customer => {
   not customer.needs_letters
     or Word.all.all(word => word == customer.wants or word.sounds != customer.wants.sounds)

@@ -87,3 +87,10 @@ pub fn Word.meaning(self) -> Text {
 pub fn words_that_sound_like(spoken: Str) -> List<Word> {
   Word.all.filter(word => word.sounds == spoken)
 }
+
+// Twins are different words that sound alike, such as fish and debt. Sounding one out takes a hint.
+pub fn Word.twins(self) -> List<Word> {
+  Word.all.filter(other => other != self and other.sounds == @sounds)
+}
+
+pub fn Word.has_twin(self) -> Bool { not @twins().is_empty() }

@@ -13,3 +13,5 @@ test "a hint can tell apart any words that sound alike" {
     expect words_that_sound_like(word.sounds).count(other => other.kind == word.kind) == 1
   }
 }
+
+expect Word.debt.twins() == [Word.fish] and not Word.ox.has_twin()

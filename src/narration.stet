@@ -6,7 +6,7 @@ import ./customers { Customer, customers }
 import ./drawing { Figure }
 import ./game { Game }
 import ./hints
-import ./language { Word, words_that_sound_like }
+import ./language { Word }
 import ./prose { listing, paragraph }
 import ./shapes
 import ./signs { Role, Sign, Value }
@@ -64,7 +64,7 @@ fn task(customer: Customer) -> Text {
   word = customer.wants
   var text =
     "Write {glossed(word)}{if customer.needs_letters { ", in letters alone" } else { "" }}."
-  for twin in words_that_sound_like(word.sounds).filter(other => other != word) {
+  for twin in word.twins() {
     text.add(" Its kind is {word.kind.name}, and it sounds just like \"{twin.meaning()}\".")
   }
 

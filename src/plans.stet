@@ -4,7 +4,7 @@ import ./apprentice { always_mean, mean_only, read_aloud }
 import ./conventions { Mark, Tablet, has_shrunk, is_progress, teaches }
 import ./customers { Customer, customers, is_drawn, signs_after }
 import ./game { Game, Move, is_plain_letter, is_writable, max_new_lessons }
-import ./language { Word, words_that_sound_like }
+import ./language { Word }
 import ./signs { Role, Sign, Value }
 
 data Drill { word: Word, marks: List<Mark> }
@@ -35,11 +35,9 @@ fn spelled(word: Word, signs: [Sign]) -> List<Mark> {
   })
 }
 
-fn has_twin(word: Word) -> Bool { words_that_sound_like(word.sounds).size > 1 }
-
 fn course_for(sign: Sign, signs: [Sign]) -> Course {
   drills = Word.all
-    .filter(word => word.sounds.size == 2 and not has_twin(word))
+    .filter(word => word.sounds.size == 2 and not word.has_twin())
     .map(word => Drill { word, marks: spelled(word, signs) })
     .filter(drill => drill.marks.any(mark => mark.sign == sign))
   Course { sign, drills }
@@ -53,7 +51,7 @@ fn plan_for(served: Size) -> Plan {
   (word, signs) = (customers[served].wants, signs_after(served))
   letters = spelled(word, signs)
   var lessons = List<Mark>()
-  if has_twin(word) {
+  if word.has_twin() {
     hint = signs.first_where(sign => sign.word.kind == word.kind) else panic("a kind has no sign")
     lessons.push(with_lesson(hint, :hint))
   }

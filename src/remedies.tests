@@ -5,7 +5,7 @@ import ./commands { as_typed }
 import ./conventions { Mark, Tablet, knows }
 import ./game { Game }
 import ./helpers { answer_to, game_after, on_one_line, random_spelling }
-import ./language { Word, words_that_sound_like }
+import ./language { Word }
 import ./narration { glossed }
 import ./signs { Role, Sign, Value }
 
@@ -129,7 +129,7 @@ fn true_ending(game: Game, line: Str, meant: Word) -> Text {
 
 test "in practice or for a customer, I'm simply told to add a hint just when I can" {
   set_time_limit(120s)
-  twins = Word.all.filter(word => words_that_sound_like(word.sounds).size > 1)
+  twins = Word.all.filter(word => word.has_twin())
   var seen = Set<(Bool, Text)>()
   for seed in 0..72 {
     var game = game_after(seed % 18), rng = random.new(u64(seed))
