@@ -4,14 +4,9 @@ import ./commands
 import ./conventions { Tablet, is_letter }
 import ./drawing
 import ./game { Game }
-import ./narration { speech }
+import ./phrases { occasion, speech }
 import ./prose { listing, paragraph }
 import ./signs { Sign }
-
-// Why a tablet was written, such as "for the herder".
-pub fn occasion(game: Game, at: Int) -> Text {
-  if game.customer_of(at) is some(customer) { "for {customer.who}" } else { "in practice" }
-}
 
 pub fn catalog(game: Game) -> Text {
   if game.past().is_empty() { return "The shelf is empty.\n" }

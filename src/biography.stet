@@ -1,5 +1,4 @@
 // The player's script, and the life of each of its signs, told from the tablets on the shelf.
-import ./archive { occasion }
 import ./conventions {
   Tablet, has_shrunk, is_letter, words_to_adopt, words_to_shrink, words_using, worked_in,
   worked_in_three_words, worked_in_two_words,
@@ -7,7 +6,7 @@ import ./conventions {
 import ./drawing { Figure }
 import ./game { Game }
 import ./language
-import ./narration { glossed }
+import ./phrases { glossed, occasion }
 import ./prose { listing, paragraph }
 import ./shapes
 import ./signs { Role, Sign, Value }

@@ -3,7 +3,7 @@ import ./commands { as_typed }
 import ./conventions { Mark }
 import ./customers { customers }
 import ./model { Entry, Model }
-import ./narration { glossed, speech }
+import ./phrases { glossed, speech }
 import ./prose { listing }
 import ./shapes { Shape }
 import ./signs { Role, Sign, Value }

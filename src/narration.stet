@@ -7,7 +7,8 @@ import ./drawing { Figure }
 import ./game { Game }
 import ./hints
 import ./language { Word }
-import ./prose { listing, paragraph }
+import ./phrases { glossed, speech }
+import ./prose { paragraph }
 import ./shapes
 import ./signs { Role, Sign, Value }
 
@@ -24,11 +25,6 @@ pub fn opening() -> Text {
         + "apprentice named Nisaba, who will read aloud whatever you make. Type help at any time."
     )
     + "\n"
-}
-
-// A word with its meaning, such as `"ka" (debt)`.
-pub fn glossed(word: Word) -> Text {
-  if word.is_name() { "the name {word.meaning()}" } else { "\"{word.sounds}\" ({word.name})" }
 }
 
 pub fn pictures(signs: [Sign]) -> Text {
@@ -88,32 +84,6 @@ pub fn request(game: Game, customer: Customer) -> Text {
   }
 
   text
-}
-
-// What the apprentice says on seeing a tablet.
-pub fn speech(outcome: Outcome) -> Text {
-  match outcome {
-    :understood(reading) => {
-      parts = reading.values.filter(value => value.role != :hint).map(value => value.sounds())
-      slowly = if parts.size > 1 { "{parts.join("-")}... " } else { "" }
-      word = reading.word
-      if word.is_name() {
-        "\"{slowly}{word.meaning()}!\""
-      } else {
-        "\"{slowly}{word.sounds}!\" ({word.name})"
-      }
-    }
-    :torn(words) => "\"Is it {listing(words.map(word => word.meaning()), "or")}? I can't tell.\""
-    :puzzled(attempt) => {
-      parts = attempt.map(value => match value.role {
-        :picture => "a picture of the {value.sign.name}"
-        :whole_sound | :first_sound => "{value.sounds()}"
-        :hint => "something about {value.sign.word.kind.name}"
-      })
-
-      "\"{parts.join("... ")}... That's no word that I know.\""
-    }
-  }
 }
 
 // Shows a tablet, and the apprentice reading it.

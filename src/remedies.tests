@@ -6,7 +6,7 @@ import ./conventions { Mark, Tablet, knows }
 import ./game { Game }
 import ./helpers { answer_to, game_after, on_one_line, random_spelling }
 import ./language { Word }
-import ./narration { glossed }
+import ./phrases { glossed }
 import ./signs { Role, Sign, Value }
 
 fn candidates(past: [Tablet], marks: [Mark]) -> List<Word> {

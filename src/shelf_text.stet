@@ -3,7 +3,7 @@
 import ./commands { as_line }
 import ./game { Game, Refusal }
 import ./language { Word }
-import ./narration { glossed }
+import ./phrases { glossed }
 
 const heading = "The First Scribe shelf"
 
