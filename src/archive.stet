@@ -3,6 +3,7 @@ import unicode
 import ./commands
 import ./conventions { Tablet, is_letter }
 import ./drawing
+import ./explanations
 import ./game { Game }
 import ./phrases { occasion, speech }
 import ./prose { listing, paragraph }
@@ -31,11 +32,9 @@ fn changed_signs(past: [Tablet], at: Int) -> List<Sign> {
   Set.of(lost.map(value => value.sign)).keys()
 }
 
-pub fn no_such_tablet(number: Int) -> Text { "There's no tablet {number} on the shelf.\n" }
-
 pub fn reread(game: Game, number: Int) -> Text {
   past = game.past()
-  if not (1 <= number <= past.size) { return no_such_tablet(number) }
+  if not (1 <= number <= past.size) { return explanations.no_such_tablet(number) }
   at = number - 1
   then = game.shelf.read_as_then(at)
   now = game.shelf.read_as_now(at)

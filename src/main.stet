@@ -4,7 +4,7 @@ import file_changes { Snapshot }
 import io
 import printf
 import system
-import ./session
+import ./narration
 import ./shelf_text { BadLine }
 import ./sitting { Sitting }
 
@@ -24,7 +24,7 @@ fn play(take sitting: Sitting) {
   // A terminal shows what was typed. Piped commands are echoed, so that the output reads the same.
   is_echoed = not Terminal.is_terminal(:input)
   var input = io.stdin()
-  io.write_stdout("{session.greeting(sitting.game)}\n")
+  io.write_stdout("{narration.greeting(sitting.game)}\n")
   while input.read_line() is some(line) {
     if is_echoed {
       io.write_stdout("> {printf.replace_control_chars(line.utf8_lossy())}\n")

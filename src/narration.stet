@@ -1,12 +1,11 @@
 // Tells the player what happens in the yard.
 import ./apprentice { Outcome }
-import ./commands { as_typed }
+import ./biography
+import ./commands { as_line, as_typed }
 import ./conventions { Mark, Tablet, is_adopted, is_letter, is_progress, words_using }
-import ./customers { Customer, customers }
+import ./customers { Customer, customers, first_signs }
 import ./drawing { Figure }
-import ./game { Game }
-import ./hints
-import ./language { Word }
+import ./game { Game, Move }
 import ./phrases { glossed, speech }
 import ./prose { paragraph }
 import ./shapes
@@ -14,11 +13,11 @@ import ./signs { Role, Sign, Value }
 
 const banner = "THE FIRST SCRIBE\n\n"
 
-pub fn welcome_back(tablets: Int) -> Text {
+fn welcome_back(tablets: Int) -> Text {
   "{banner}Welcome back. Your shelf holds {tablets.with_noun("tablet", "tablets")}.\n"
 }
 
-pub fn opening() -> Text {
+fn opening() -> Text {
   banner
     + paragraph(
       "Nobody has ever written anything. You have wet clay, a cut reed, five pictures, and an "
@@ -27,7 +26,7 @@ pub fn opening() -> Text {
     + "\n"
 }
 
-pub fn pictures(signs: [Sign]) -> Text {
+fn pictures(signs: [Sign]) -> Text {
   drawing.strip(signs.map(sign => Figure {
     shape: shapes.picture(sign),
     caption: "{sign.name} \"{sign.word.sounds}\"",
@@ -75,7 +74,7 @@ fn example_marks(past: [Tablet], example: [Value]) -> List<Mark> {
   })
 }
 
-pub fn request(game: Game, customer: Customer) -> Text {
+fn request(game: Game, customer: Customer) -> Text {
   var text = "--- Customer {game.served() + 1} of {customers.size}: {customer.who} ---\n"
   text.add("{paragraph(customer.request)}\n{paragraph(task(customer))}{palette(game)}")
   if customer.tip is some(tip) { text.add("\n{paragraph(tip)}") }
@@ -84,6 +83,28 @@ pub fn request(game: Game, customer: Customer) -> Text {
   }
 
   text
+}
+
+pub fn look(game: Game) -> Text {
+  customer = game.customer() else return "The yard is quiet. Everyone has been served.\n"
+  request(game, customer)
+}
+
+pub fn greeting(game: Game) -> Text {
+  if not game.past().is_empty() { return "{welcome_back(game.past().size)}\n{look(game)}" }
+  "{opening()}{pictures(first_signs)}\n{look(game)}"
+}
+
+// The answer to `ask`.
+pub fn suggestion(move: Move) -> Text {
+  remark = match move {
+    :write(_) => "Nisaba thinks. \"I could read this one.\""
+    :practice(word, _) => {
+      "Nisaba frowns. \"I'm not ready for this one. Could we practice {word.meaning()} first?\""
+    }
+  }
+
+  "{remark}\n  {as_line(move)}\n"
 }
 
 // Shows a tablet, and the apprentice reading it.
@@ -95,32 +116,6 @@ pub fn reading_scene(past: [Tablet], marks: [Mark], outcome: Outcome) -> Text {
   }
 
   clay + paragraph("Nisaba reads: {speech(outcome)}")
-}
-
-fn hint_remedy(game: Game, marks: [Mark], meant: Word) -> Text {
-  "A hint of the kind {meant.kind.name} would settle it, " + match hints.find(game, marks, meant) {
-    :add(_) => "as the last sign."
-    :not_drawn_yet => "but you can't draw a sign of that kind yet."
-    :third_lesson => "but that would be a third new lesson. Try signs that she knows, or practice another word first."
-  }
-}
-
-// What to try after a tablet wasn't read as it was meant.
-pub fn remedy(game: Game, marks: [Mark], outcome: Outcome, meant: Word) -> Text {
-  next_try = match outcome {
-    :torn(words) if words.all(word => word.sounds == meant.sounds) =>
-      hint_remedy(game, marks, meant)
-    :torn(words) if words.has(meant) => "A lesson can tell her which value a sign has here."
-    :puzzled(_) if marks.any(mark => mark.lesson == :picture) =>
-      "A picture can be read only when it stands alone."
-    :puzzled(attempt) if attempt.any(value => value.role == :picture) =>
-      "She takes a sign for a picture until she has a lesson in it, or has adopted another use."
-    :puzzled(attempt) if attempt.any(value => value.role == :hint) =>
-      "It should say {glossed(meant)}, and any hint goes last, of the kind {meant.kind.name}."
-    :torn(_) | :puzzled(_) | :understood(_) => "It should say {glossed(meant)}."
-  }
-
-  paragraph("You smooth the clay over. {next_try}")
 }
 
 fn wearing_down(past: [Tablet], sign: Sign) -> Text {
@@ -135,7 +130,7 @@ fn wearing_down(past: [Tablet], sign: Sign) -> Text {
 }
 
 // What the apprentice took from the newest tablet.
-pub fn learning(past: [Tablet]) -> Text {
+fn learning(past: [Tablet]) -> Text {
   before = past[..past.size - 1]
   reading = past[past.size - 1].reading
   var notes = "", letters = ""
@@ -156,7 +151,7 @@ pub fn learning(past: [Tablet]) -> Text {
   notes + letters
 }
 
-pub fn farewell(customer: Customer) -> Text {
+fn farewell(customer: Customer) -> Text {
   var text = paragraph(customer.thanks)
   if not customer.new_signs.is_empty() {
     text.add("You can now draw:\n{pictures(customer.new_signs)}")
@@ -164,3 +159,21 @@ pub fn farewell(customer: Customer) -> Text {
 
   text
 }
+
+fn ending(game: Game) -> Text {
+  "--- The lives of your letters ---\n\n{biography.script(game)}\n" + paragraph(
+    "Nisaba will have apprentices of her own, and they will never guess that these were pictures. "
+      + "The shelf remembers. Before you quit, try spell with your own name."
+  )
+}
+
+// The newest tablet goes on the shelf. If it was a customer's, they leave and the next one comes.
+pub fn shelving(game: Game) -> Text {
+  number = game.past().size
+  news = "It goes on the shelf as tablet {number}.\n{learning(game.past())}"
+  customer = game.customer_of(number - 1) else return news
+  next = if game.customer() is none { ending(game) } else { look(game) }
+  "{news}\n{farewell(customer)}\n{next}"
+}
+
+pub fn discarding(number: Int) -> Text { "You soak tablet {number} and reuse the clay.\n" }

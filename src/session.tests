@@ -1,4 +1,5 @@
 import ./helpers { answer_to, finish_by_asking, game_after, game_of, on_one_line }
+import ./signs { Sign }
 
 // The answer to a line, with its lines joined by spaces.
 fn answer_in(take game: Game, line: Str) -> Text { on_one_line(answer_to(edit game, line)) }
