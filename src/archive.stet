@@ -3,7 +3,6 @@ import unicode
 import ./commands
 import ./conventions { Tablet, is_letter }
 import ./drawing
-import ./explanations
 import ./game { Game }
 import ./phrases { occasion, speech }
 import ./prose { listing, paragraph }
@@ -32,15 +31,15 @@ fn changed_signs(past: [Tablet], at: Int) -> List<Sign> {
   Set.of(lost.map(value => value.sign)).keys()
 }
 
-pub fn reread(game: Game, number: Int) -> Text {
+pub fn reread(game: Game, at: Int) -> Text {
+  require 0 <= at < game.past().size
+
   past = game.past()
-  if not (1 <= number <= past.size) { return explanations.no_such_tablet(number) }
-  at = number - 1
   then = game.shelf.read_as_then(at)
   now = game.shelf.read_as_now(at)
   marks = commands.as_typed(past[at].marks)
 
-  var text = paragraph("Tablet {number}, written {occasion(game, at)}: {marks}")
+  var text = paragraph("Tablet {at + 1}, written {occasion(game, at)}: {marks}")
   text.add(drawing.tablet(past[..at], past[at].reading.values))
   text.add(paragraph("Nisaba thinks back to that day, and reads: {speech(then)}"))
   changes = changed_signs(past, at)

@@ -1,7 +1,7 @@
 import ./helpers { game_after, marks }
 
 test "an old tablet is drawn and read as on its own day" {
-  expect reread(game_after(21), 2).lines() == [
+  expect reread(game_after(21), at: 1).lines() == [
     `Tablet 2, written for the ferrywoman: fish=ka star=ni`,
     `  .--------------.`,
     `  |   __    \|/  |`,
@@ -17,7 +17,7 @@ test "an old tablet is drawn and read as on its own day" {
 }
 
 test "a tablet that still reads the same says no more" {
-  expect reread(game_after(21), 3).ends_with("\"ma-ni... Mani!\"\n")
+  expect reread(game_after(21), at: 2).ends_with("\"ma-ni... Mani!\"\n")
 }
 
 test "a sign that has lost two of its values is mentioned once" {
@@ -26,12 +26,7 @@ test "a sign that has lost two of its values is mentioned once" {
   expect game.practice(marks("fish=k eye=i"), :soil) == :shelved
   expect game.practice(marks("fish=k moon=u"), :hand) == :shelved
   expect game.practice(marks("moon=u fish=k"), :hunger) == :shelved
-  expect reread(game, 5).lines().has(`Since then, the fish has become the letter "k".`)
-}
-
-test "only tablets on the shelf can be read" {
-  number = each(Int.min_value(), 0, 3, Int.max_value())
-  expect reread(game_after(2), number) == "There's no tablet {number} on the shelf.\n"
+  expect reread(game, at: 4).lines().has(`Since then, the fish has become the letter "k".`)
 }
 
 test "the catalog tells practice from work" {

@@ -57,7 +57,7 @@ test "a letter that's said to have been drawn as itself was" {
   _ = game.practice(marks("star=n ox=a"), :snake)
   expect game.serve(marks("ox=picture"))
   expect told(game, :ox).contains("Later it was drawn as itself for the herder (tablet 4).")
-  expect archive.reread(game, 4).contains("| (o o) |")
+  expect archive.reread(game, at: 3).contains("| (o o) |")
 }
 
 test "a hint that came after the letter is told after it" {

@@ -77,12 +77,12 @@ pub const nothing_new = "That's right, but it teaches her nothing new, so you re
 
 pub fn no_such_tablet(number: Int) -> Text { "There's no tablet {number} on the shelf.\n" }
 
-pub fn tablet_stays(number: Int, reason: ReasonToKeep) -> Text {
+pub fn tablet_stays(at: Int, reason: ReasonToKeep) -> Text {
   why = match reason {
     :customers_record => "is a customer's record"
     :needed_by(later) => "taught Nisaba what tablet {later + 1} needs"
     :made_letter(sign) => "helped make the {sign.name} a letter"
   }
 
-  "Tablet {number} {why}, so it stays on the shelf.\n"
+  "Tablet {at + 1} {why}, so it stays on the shelf.\n"
 }

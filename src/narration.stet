@@ -176,4 +176,4 @@ pub fn shelving(game: Game) -> Text {
   "{news}\n{farewell(customer)}\n{next}"
 }
 
-pub fn discarding(number: Int) -> Text { "You soak tablet {number} and reuse the clay.\n" }
+pub fn discarding(at: Int) -> Text { "You soak tablet {at + 1} and reuse the clay.\n" }

@@ -17,6 +17,8 @@ import ./spelling
 // caller.
 pub type Response = say(Text) | save(Text?) | quit
 
+data NoSuchTablet { number: Int }
+
 fn write(edit game: Game, marks: [Mark]) -> Text {
   customer = game.customer() else fail Refusal.no_customer
   outcome = read_aloud(game.past(), marks)
@@ -38,10 +40,15 @@ fn practice(edit game: Game, word: Word, marks: [Mark]) -> Text {
   }
 }
 
-fn discard(edit game: Game, number: Int) -> Text {
-  if not (1 <= number <= game.past().size) { return explanations.no_such_tablet(number) }
-  game.discard(number - 1) catch reason { return explanations.tablet_stays(number, reason) }
-  narration.discarding(number)
+// Where on the shelf the tablet is that the player knows by this number.
+fn place_of(game: Game, number: Int) -> Int {
+  if not (1 <= number <= game.past().size) { fail NoSuchTablet { number } }
+  number - 1
+}
+
+fn discard(edit game: Game, at: Int) -> Text {
+  game.discard(at) catch reason { return explanations.tablet_stays(at, reason) }
+  narration.discarding(at)
 }
 
 fn ask(game: Game) -> Text {
@@ -66,8 +73,8 @@ fn carry_out(edit game: Game, command: Command) -> Response {
     :signs => reference.sign_list(game)
     :words => reference.vocabulary()
     :tablets => archive.catalog(game)
-    :reread(number) => archive.reread(game, number)
-    :discard(number) => discard(edit game, number)
+    :reread(number) => archive.reread(game, place_of(game, number))
+    :discard(number) => discard(edit game, place_of(game, number))
     :script => biography.script(game)
     :story(sign) => {
       if not game.signs().has(sign) { fail Refusal.not_drawn_yet(sign) }
@@ -91,5 +98,10 @@ pub fn respond(edit game: Game, line: [u8]) -> Response {
 
   command = commands.parse(line) catch mistake { return :say(explanations.slip(mistake)) }
 
-  carry_out(edit game, command) catch refusal { :say(explanations.refusal(refusal)) }
+  carry_out(edit game, command) catch e {
+    :say(match e {
+      Refusal(reason) => explanations.refusal(reason)
+      NoSuchTablet(missing) => explanations.no_such_tablet(missing.number)
+    })
+  }
 }

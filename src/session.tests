@@ -169,6 +169,12 @@ test "the player ends with each letter's biography, even by leaving early" {
   expect answer(0, "story moon") == "You haven't learned to draw the moon yet."
 }
 
+test "only tablets on the shelf can be read" {
+  var game = game_after(2)
+  number = each(Int.min_value(), 0, 3, Int.max_value())
+  expect answer_to(edit game, "read {number}") == "There's no tablet {number} on the shelf.\n"
+}
+
 test "a discarded tablet is forgotten, later ones move down, and its word can be practiced again" {
   var game = game_of(["write ox", "practice seed jar=t ox=a", "write fish=ka star=ni"])
   expect answer_to(edit game, "discard 2") == "You soak tablet 2 and reuse the clay.\n"
