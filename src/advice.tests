@@ -19,10 +19,7 @@ test "the plain plan stands in for a suggestion that's missing or wouldn't work"
 fn follow_advice(edit game: Game, customer: Customer) {
   move = suggest(game, customer) else panic("she has no suggestion")
   expect advise(game) == move
-  match move {
-    :write(written) => expect game.serve(written)
-    :practice(word, written) => expect game.practice(written, word) == :shelved
-  }
+  expect game.play(move) succeeds
 }
 
 fn expect_happy_ending(game: Game) {
@@ -46,7 +43,9 @@ test "following the advice finishes the game, with little practice" {
 fn scribble(edit game: Game, edit rng: random.Rng) {
   word = Word.all[rng.below(Word.all.size)]
   spelling = rng.choice(Toolkit.new(game, only_letters: false).spellings(word)) else return
-  expect game.practice(marks_for(game.past(), spelling), word) != :misread
+  game.practice(marks_for(game.past(), spelling), word) catch setback {
+    expect setback == :nothing_new
+  }
 }
 
 test "no way of playing gets the scribe stuck" {
@@ -56,7 +55,7 @@ test "no way of playing gets the scribe stuck" {
   while game.customer() is some(customer) {
     for _ in 0..scribbles { scribble(edit game, edit rng) }
     match rng.choice(Toolkit.new(game, customer.needs_letters).spellings(customer.wants)) {
-      some(spelling) => expect game.serve(marks_for(game.past(), spelling))
+      some(spelling) => expect game.serve(marks_for(game.past(), spelling)) succeeds
       none => follow_advice(edit game, customer)
     }
   }
@@ -77,11 +76,11 @@ test "every sound has a sign before a word can need more than two lessons" {
 
 test "wearing the star down early doesn't leave Tuni unwritable" {
   var game = game_after(3)
-  expect game.practice(marks("star=n ox=a"), :snake) == :shelved
-  expect game.practice(marks("ox=a star=n"), :sun) == :shelved
-  expect game.practice(marks("star=n moon=u"), :rain) == :shelved
-  expect game.serve(marks("fish=ka jar=hint"))
-  expect game.serve(marks("jar=tu star=ni man=hint")) fails :too_many_lessons(_)
+  expect game.practice(marks("star=n ox=a"), :snake) succeeds
+  expect game.practice(marks("ox=a star=n"), :sun) succeeds
+  expect game.practice(marks("star=n moon=u"), :rain) succeeds
+  expect game.serve(marks("fish=ka jar=hint")) succeeds
+  expect game.serve(marks("jar=tu star=ni man=hint")) fails :refused(:too_many_lessons(_))
   while game.customer() is some(customer) { follow_advice(edit game, customer) }
   expect_happy_ending(game)
 }

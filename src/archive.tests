@@ -22,17 +22,17 @@ test "a tablet that still reads the same says no more" {
 
 test "a sign that has lost two of its values is mentioned once" {
   var game = game_after(4)
-  expect game.practice(marks("fish=ka fish=hint"), :fish) == :shelved
-  expect game.practice(marks("fish=k eye=i"), :soil) == :shelved
-  expect game.practice(marks("fish=k moon=u"), :hand) == :shelved
-  expect game.practice(marks("moon=u fish=k"), :hunger) == :shelved
+  expect game.practice(marks("fish=ka fish=hint"), :fish) succeeds
+  expect game.practice(marks("fish=k eye=i"), :soil) succeeds
+  expect game.practice(marks("fish=k moon=u"), :hand) succeeds
+  expect game.practice(marks("moon=u fish=k"), :hunger) succeeds
   expect reread(game, at: 4).lines().has(`Since then, the fish has become the letter "k".`)
 }
 
 test "the catalog tells practice from work" {
   var game = game_after(1)
-  _ = game.practice(marks("jar=t ox=a"), :seed)
-  _ = game.serve(marks("fish=ka star=ni"))
+  game.practice(marks("jar=t ox=a"), :seed)
+  game.serve(marks("fish=ka star=ni"))
   expect catalog(game).lines()[..3] == [
     "1  alu (ox)   for the herder",
     "2  ta (seed)  in practice",

@@ -22,10 +22,10 @@ test "other signs have stories too" {
 
 test "a rival can lose, or become a second letter" {
   var game = game_after(21)
-  _ = game.practice(marks("hand=k eye"), :soil)
+  game.practice(marks("hand=k eye"), :soil)
   expect told(game, :fish).ends_with("The hand was tried for the same sound, and lost.")
-  _ = game.practice(marks("owl hand=k"), :hunger)
-  _ = game.practice(marks("hand=k owl"), :hand)
+  game.practice(marks("owl hand=k"), :hunger)
+  game.practice(marks("hand=k owl"), :hand)
   expect told(game, :fish).ends_with("It shares its sound with the hand, Ψ.")
   expect told(game, :hand).contains(`It became a letter in "ku" (hand), in practice (tablet 24).`)
 }
@@ -52,10 +52,10 @@ test "the chart has the letters, oldest first, and says which sounds are left" {
 
 test "a letter that's said to have been drawn as itself was" {
   var game = Game.new()
-  _ = game.practice(marks("jar=t ox=a"), :seed)
-  _ = game.practice(marks("woman=m ox=a"), :woman)
-  _ = game.practice(marks("star=n ox=a"), :snake)
-  expect game.serve(marks("ox=picture"))
+  game.practice(marks("jar=t ox=a"), :seed)
+  game.practice(marks("woman=m ox=a"), :woman)
+  game.practice(marks("star=n ox=a"), :snake)
+  expect game.serve(marks("ox=picture")) succeeds
   expect told(game, :ox).contains("Later it was drawn as itself for the herder (tablet 4).")
   expect archive.reread(game, at: 3).contains("| (o o) |")
 }

@@ -15,6 +15,9 @@ pub fn moves_keep_up(edit game: Game, line: [u8]) -> Bool {
   _ = session.respond(edit game, line)
   moves = game.moves()
   if moves.size < earlier.size { return Game.made_by(moves) == game }
-  if moves.size > earlier.size and not returned.play(moves[earlier.size]) { return false }
+  if moves.size > earlier.size {
+    returned.play(moves[earlier.size]) catch _ { return false }
+  }
+
   returned == game and moves.first_items(earlier.size) == earlier
 }

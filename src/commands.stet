@@ -6,8 +6,7 @@ import ./language { Word, words_that_sound_like }
 import ./signs { Role, Sign, Value }
 
 pub type Command =
-  | write(List<Mark>)
-  | practice(Word, List<Mark>)
+  | play(Move)
   | ask
   | look
   | signs
@@ -97,12 +96,12 @@ fn parse_with_lessons(line: Str) -> Command? {
       fail Mistake.incomplete_lesson
     }
     ["write"] => fail Mistake.usage("write fish=ka star=ni")
-    ["write", ..] => :write(parse_marks(typed[1..]))
-    ["practice", word, _, ..] => :practice(parse_word(word), parse_marks(typed[2..]))
+    ["write", ..] => :play(:write(parse_marks(typed[1..])))
+    ["practice", word, _, ..] => :play(:practice(parse_word(word), parse_marks(typed[2..])))
     ["practice", ..] => fail Mistake.usage("practice seed jar=t ox=a")
     ["story", mark] => :story(parse_mark(mark).sign)
     ["story", ..] => fail Mistake.usage("story fish")
-    [first, ..] if names_sign(first) => :write(parse_marks(typed))
+    [first, ..] if names_sign(first) => :play(:write(parse_marks(typed)))
     else => none
   }
 }

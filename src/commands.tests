@@ -1,5 +1,5 @@
 expect parse("  Write FISH=ka\tstar ")
-  == Command.write([Mark { sign: :fish, lesson: :whole_sound }, Mark { sign: :star }])
+  == Command.play(:write([Mark { sign: :fish, lesson: :whole_sound }, Mark { sign: :star }]))
 
 expect parse("fish=k star") == parse("write fish=k star")
 expect as_typed(parse_marks(["fish=k", "star"])) == "fish=k star"
@@ -44,11 +44,13 @@ test "an = is left alone where no lesson can be typed" {
 
 test "every lesson reads back" {
   value = Value { sign: each(Sign.all), role: each(Role.all) }
-  expect parse(value.lesson()) == Command.write([Mark { sign: value.sign, lesson: value.role }])
+  expect parse(value.lesson())
+    == Command.play(:write([Mark { sign: value.sign, lesson: value.role }]))
 }
 
 test "a word to practice goes by its meaning or its sounds" {
-  expect parse("practice {each("seed", "ta")} ox") == Command.practice(:seed, [Mark { sign: :ox }])
+  expect parse("practice {each("seed", "ta")} ox")
+    == Command.play(:practice(:seed, [Mark { sign: :ox }]))
   expect parse("practice ka fish") fails :which_word([:fish, :debt])
   expect parse("practice zzz fish") fails :unknown_word("zzz")
   expect parse("practice seed") fails :usage(_)
@@ -84,9 +86,9 @@ test "lessons mean the same however they're spaced" (
 ) {
   marks = [first] + rest
   typed = spaced(as_typed(marks), gaps)
-  expect parse(typed) == Command.write(marks)
-  expect parse("write {typed}") == Command.write(marks)
-  expect parse("practice {word.name} {typed}") == Command.practice(word, marks)
+  expect parse(typed) == Command.play(:write(marks))
+  expect parse("write {typed}") == Command.play(:write(marks))
+  expect parse("practice {word.name} {typed}") == Command.play(:practice(word, marks))
   expect parse("story {spaced(as_typed([first]), gaps)}") == Command.story(first.sign)
 }
 

@@ -1,11 +1,12 @@
 // Tells the player why a line came to nothing, and what to try in its place.
 import printf
-import ./apprentice { Outcome }
+import ./apprentice { Outcome, read_aloud }
 import ./commands { Mistake }
 import ./conventions { Mark }
-import ./game { Game, ReasonToKeep, Refusal }
+import ./game { Game, ReasonToKeep, Refusal, Setback }
 import ./hints
 import ./language { Word }
+import ./narration { reading_scene }
 import ./phrases { glossed }
 import ./prose { listing, paragraph }
 import ./signs { Role, Sign, Value }
@@ -56,7 +57,7 @@ fn hint_remedy(game: Game, marks: [Mark], meant: Word) -> Text {
 }
 
 // What to try after a tablet wasn't read as it was meant.
-pub fn remedy(game: Game, marks: [Mark], outcome: Outcome, meant: Word) -> Text {
+fn remedy(game: Game, marks: [Mark], outcome: Outcome, meant: Word) -> Text {
   next_try = match outcome {
     :torn(words) if words.all(word => word.sounds == meant.sounds) =>
       hint_remedy(game, marks, meant)
@@ -73,7 +74,18 @@ pub fn remedy(game: Game, marks: [Mark], outcome: Outcome, meant: Word) -> Text 
   paragraph("You smooth the clay over. {next_try}")
 }
 
-pub const nothing_new = "That's right, but it teaches her nothing new, so you reuse the clay.\n"
+// Unless the tablet was refused, she has read it, and that's shown first.
+pub fn unshelved(game: Game, marks: [Mark], setback: Setback) -> Text {
+  match setback {
+    :refused(reason) => refusal(reason)
+    :misread(meant) => {
+      outcome = read_aloud(game.past(), marks)
+      reading_scene(game.past(), marks, outcome) + remedy(game, marks, outcome, meant)
+    }
+    :nothing_new => reading_scene(game.past(), marks, read_aloud(game.past(), marks))
+      + "That's right, but it teaches her nothing new, so you reuse the clay.\n"
+  }
+}
 
 pub fn no_such_tablet(number: Int) -> Text { "There's no tablet {number} on the shelf.\n" }
 

@@ -52,8 +52,7 @@ pub fn walkthrough() -> List<Text> { walkthrough_file.utf8_lossy().lines().map(l
 pub fn game_after(served: Size) -> Game {
   var game = Game.new()
   for tablet in walkthrough()[..served] {
-    is_served = game.serve(marks(tablet)) catch _ { false }
-    if not is_served { panic("the walkthrough doesn't work") }
+    game.serve(marks(tablet)) catch _ { panic("the walkthrough doesn't work") }
   }
 
   game

@@ -167,11 +167,14 @@ fn ending(game: Game) -> Text {
   )
 }
 
-// The newest tablet goes on the shelf. If it was a customer's, they leave and the next one comes.
+// She reads the newest tablet, and it goes on the shelf. If it was a customer's, they leave and the
+// next one comes.
 pub fn shelving(game: Game) -> Text {
-  number = game.past().size
-  news = "It goes on the shelf as tablet {number}.\n{learning(game.past())}"
-  customer = game.customer_of(number - 1) else return news
+  past = game.past()
+  at = past.size - 1
+  scene = reading_scene(past[..at], past[at].marks, :understood(past[at].reading))
+  news = "{scene}It goes on the shelf as tablet {at + 1}.\n{learning(past)}"
+  customer = game.customer_of(at) else return news
   next = if game.customer() is none { ending(game) } else { look(game) }
   "{news}\n{farewell(customer)}\n{next}"
 }

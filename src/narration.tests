@@ -33,6 +33,6 @@ test "each example serves its customer" {
   for served, customer in customers {
     if customer.example.is_empty() { continue }
     var game = game_after(served)
-    expect game.serve(example_marks(game.past(), customer.example))
+    expect game.serve(example_marks(game.past(), customer.example)) succeeds
   }
 }

@@ -5,7 +5,7 @@ expect next_move(game_after(4)) == Move.practice(:arrow, marks("jar=t eye=i"))
 
 test "following the plans finishes the game, from any customer on" {
   var game = game_after(each(0..customers.size))
-  while game.customer() is not none { expect game.play(next_move(game)) }
+  while game.customer() is not none { expect game.play(next_move(game)) succeeds }
 }
 
 test "a plan isn't trusted if it needs a sign too soon, or too many lessons" {

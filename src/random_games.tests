@@ -55,8 +55,8 @@ fn random_line(edit rng: random.Rng, edit game: Game, model: Model, practice_in_
 fn expect_same_turn(edit game: Game, edit model: Model, line: Str) {
   served = model.served
   (scene, verdict) = match commands.parse(line) {
-    :write(marks) => (model_pages.scene(model, marks), model.serve(marks))
-    :practice(word, marks) => (model_pages.scene(model, marks), model.practice(marks, word))
+    :play(:write(marks)) => (model_pages.scene(model, marks), model.serve(marks))
+    :play(:practice(word, marks)) => (model_pages.scene(model, marks), model.practice(marks, word))
     else => panic("only tablets are typed here")
   }
 

@@ -1,14 +1,11 @@
 // Carries out each line that the player types. The words of the answer come from narration.stet if
 // something happened, from explanations.stet if nothing could, or else from the page's own module.
 import ./advice
-import ./apprentice { read_aloud }
 import ./archive
 import ./biography
 import ./commands { Command }
-import ./conventions { Mark }
 import ./explanations
-import ./game { Game, Refusal, drops_practice }
-import ./language { Word }
+import ./game { Game, Move, Refusal, drops_practice }
 import ./narration
 import ./reference
 import ./spelling
@@ -19,25 +16,9 @@ pub type Response = say(Text) | save(Text?) | quit
 
 data NoSuchTablet { number: Int }
 
-fn write(edit game: Game, marks: [Mark]) -> Text {
-  customer = game.customer() else fail Refusal.no_customer
-  outcome = read_aloud(game.past(), marks)
-  scene = narration.reading_scene(game.past(), marks, outcome)
-  if not game.serve(marks) {
-    return scene + explanations.remedy(game, marks, outcome, customer.wants)
-  }
-
-  scene + narration.shelving(game)
-}
-
-fn practice(edit game: Game, word: Word, marks: [Mark]) -> Text {
-  outcome = read_aloud(game.past(), marks)
-  scene = narration.reading_scene(game.past(), marks, outcome)
-  scene + match game.practice(marks, word) {
-    :shelved => narration.shelving(game)
-    :nothing_new => explanations.nothing_new
-    :misread => explanations.remedy(game, marks, outcome, word)
-  }
+fn play(edit game: Game, move: Move) -> Text {
+  game.play(move) catch setback { return explanations.unshelved(game, move.marks(), setback) }
+  narration.shelving(game)
 }
 
 // Where on the shelf the tablet is that the player knows by this number.
@@ -66,8 +47,7 @@ pub fn leave(game: Game, last_note: Str = "") -> Text {
 
 fn carry_out(edit game: Game, command: Command) -> Response {
   :say(match command {
-    :write(marks) => write(edit game, marks)
-    :practice(word, marks) => practice(edit game, word, marks)
+    :play(move) => play(edit game, move)
     :ask => ask(game)
     :look => narration.look(game)
     :signs => reference.sign_list(game)

@@ -1,14 +1,13 @@
 // A game as plain text: a heading, and then the line that wrote each tablet. Nothing that the
 // apprentice has learned is stored, so a game comes back by writing its tablets again.
 import ./commands { as_line }
-import ./game { Game, Refusal }
-import ./language { Word }
+import ./game { Game, Setback }
 import ./phrases { glossed }
 
 const heading = "The First Scribe shelf"
 
 // Why a line can't be part of a shelf.
-pub type Flaw = no_heading | not_a_tablet | refused(Refusal) | misread(Word) | nothing_new
+pub type Flaw = no_heading | not_a_tablet | unearned(Setback)
 
 pub data BadLine { number: Int, flaw: Flaw }
 
@@ -19,22 +18,9 @@ pub fn encode(game: Game) -> Text {
 // Puts the line's tablet on the shelf, or else returns why it doesn't go there.
 fn shelve(edit game: Game, line: Str) -> Flaw? {
   command = commands.parse(line) catch _ { return :not_a_tablet }
-  match command {
-    :write(marks) => {
-      customer = game.customer() else return :refused(:no_customer)
-      is_served = game.serve(marks) catch refusal { return :refused(refusal) }
-      if is_served { none } else { :misread(customer.wants) }
-    }
-    :practice(word, marks) => {
-      outcome = game.practice(marks, word) catch refusal { return :refused(refusal) }
-      match outcome {
-        :shelved => none
-        :nothing_new => :nothing_new
-        :misread => :misread(word)
-      }
-    }
-    else => :not_a_tablet
-  }
+  :play(move) = command else return :not_a_tablet
+  game.play(move) catch setback { return :unearned(setback) }
+  none
 }
 
 pub fn decode(text: Str) -> Game {
@@ -49,16 +35,22 @@ pub fn decode(text: Str) -> Game {
   game
 }
 
-// Unlike the game's answer to the same line, this suggests no command, since none can be typed yet.
-pub fn Flaw.reason(self) -> Text {
-  match self {
-    :no_heading => "a shelf has to begin with \"{heading}\""
-    :not_a_tablet => "this isn't a tablet, such as \"write fish=ka star=ni\""
+fn why_unearned(setback: Setback) -> Text {
+  match setback {
     :refused(:not_drawn_yet(sign)) => "you haven't learned to draw the {sign.name} by then"
     :refused(:too_many_lessons(_)) => "this tablet has more than two new lessons"
     :refused(:not_a_letter(_) | :old_value(_)) => "this tablet has to be in letters alone"
     :refused(:no_customer) => "nobody is waiting for this tablet"
     :misread(word) => "Nisaba doesn't read this tablet as {glossed(word)}"
     :nothing_new => "this practice teaches Nisaba nothing new"
+  }
+}
+
+// Unlike the game's answer to the same line, this suggests no command, since none can be typed yet.
+pub fn Flaw.reason(self) -> Text {
+  match self {
+    :no_heading => "a shelf has to begin with \"{heading}\""
+    :not_a_tablet => "this isn't a tablet, such as \"write fish=ka star=ni\""
+    :unearned(setback) => why_unearned(setback)
   }
 }

@@ -5,9 +5,9 @@ expect decode("The First Scribe shelf") == Game.new()
 
 test "each tablet has a line, with just the lessons that were given" {
   var game = game_after(2)
-  expect game.practice(marks("jar=t ox=a"), :seed) == :shelved
-  expect game.practice(marks("woman=ma star=ni"), :mani) == :shelved
-  expect game.serve(marks("woman=ma star"))
+  expect game.practice(marks("jar=t ox=a"), :seed) succeeds
+  expect game.practice(marks("woman=ma star=ni"), :mani) succeeds
+  expect game.serve(marks("woman=ma star")) succeeds
   expect encode(game) == """
     The First Scribe shelf
     write ox
@@ -21,7 +21,7 @@ test "each tablet has a line, with just the lessons that were given" {
 
 test "a word that sounds like another comes back as itself" {
   var game = game_after(5)
-  expect game.practice(marks("jar=tu star sun=hint"), :tomorrow) == :shelved
+  expect game.practice(marks("jar=tu star sun=hint"), :tomorrow) succeeds
   expect decode(encode(game)) == game
 }
 

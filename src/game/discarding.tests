@@ -4,7 +4,7 @@ test "a discard leaves the game as if the tablet had never been written" {
   var game = game_of(["ox", "practice seed jar=t ox=a", "fish=ka star=ni"])
   game.discard(1)
   expect game == game_after(2)
-  expect game.practice(marks("jar=t ox=a"), :seed) == :shelved
+  expect game.practice(marks("jar=t ox=a"), :seed) succeeds
 }
 
 fn expect_kept(lines: [Str], at: Int, reason: ReasonToKeep) {

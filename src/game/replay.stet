@@ -21,7 +21,7 @@ pub fn Game.made_by(moves: [Move]) -> Game {
   for at, move in moves {
     invariant game.moves() == moves[..at]
 
-    if not game.play(move) { break }
+    game.play(move) catch _ { break }
   }
 
   game

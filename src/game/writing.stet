@@ -7,6 +7,18 @@ pub const max_new_lessons = 2
 // A tablet for the customer, or one in practice.
 pub type Move = write(List<Mark>) | practice(Word, List<Mark>)
 
+pub fn Move.marks(self) -> [Mark] {
+  match self {
+    :write(marks) | :practice(_, marks) => marks
+  }
+}
+
+// Why a tablet doesn't go on the shelf.
+pub type Setback =
+  | refused(Refusal)
+  | misread(Word)  // This is the word that was meant.
+  | nothing_new    // She read it right, but it's practice that teaches her nothing.
+
 // Why a tablet isn't even handed to the apprentice.
 pub type Refusal =
   | not_drawn_yet(Sign)
@@ -57,8 +69,8 @@ pub fn new_lessons(past: [Tablet], marks: [Mark]) -> List<Value> {
     if not knows(past, value) { lessons.push_unique(value) }
   }
 
-  spec taught = lessons.map(value => Mark { sign: value.sign, lesson: value.role })
-  prove every mark in taught { marks.has(mark) and is_new_lesson(past, mark) }
+  spec given = lessons.map(value => Mark { sign: value.sign, lesson: value.role })
+  prove every mark in given { marks.has(mark) and is_new_lesson(past, mark) }
 
   lessons
 }
@@ -101,25 +113,29 @@ spec fn is_true_reason(refusal: Refusal, game: Game, marks: [Mark]) -> Bool {
 
 fn Game.check_signs_and_lessons(self, marks: [Mark]) {
   claim succeeds == is_writable(self, marks)
-  claim if fails Refusal(refusal) { is_true_reason(refusal, self, marks) }
+  claim if fails {
+    fails Setback(:refused(refusal)) and is_true_reason(refusal, self, marks)
+  }
 
   drawn = @signs()
   for mark in marks {
-    if not drawn.has(mark.sign) { fail Refusal.not_drawn_yet(mark.sign) }
+    if not drawn.has(mark.sign) { fail Setback.refused(:not_drawn_yet(mark.sign)) }
   }
 
   lessons = new_lessons(@past(), marks)
-  if lessons.size > max_new_lessons { fail Refusal.too_many_lessons(lessons) }
+  if lessons.size > max_new_lessons { fail Setback.refused(:too_many_lessons(lessons)) }
 }
 
 fn Game.check_only_letters(self, marks: [Mark]) {
   claim succeeds == are_letters(@past(), marks)
-  claim if fails Refusal(refusal) { is_true_reason(refusal, self, marks) }
+  claim if fails {
+    fails Setback(:refused(refusal)) and is_true_reason(refusal, self, marks)
+  }
 
   for mark in marks {
-    if not is_letter(@past(), mark.sign) { fail Refusal.not_a_letter(mark.sign) }
+    if not is_letter(@past(), mark.sign) { fail Setback.refused(:not_a_letter(mark.sign)) }
     if mark.lesson is some(role) and role != :first_sound {
-      fail Refusal.old_value(Value { sign: mark.sign, role })
+      fail Setback.refused(:old_value(Value { sign: mark.sign, role }))
     }
   }
 }
@@ -139,26 +155,28 @@ spec fn keeps_occasions(before: Game, after: Game) -> Bool {
   every at in 0..before.past().size { after.customer_of(at) == before.customer_of(at) }
 }
 
-// Writes a tablet for the customer, and returns whether the apprentice read it as they wanted.
-pub fn Game.serve(edit self, marks: [Mark]) -> Bool {
+// Writes a tablet for the customer, who is served if the apprentice reads it as they wanted.
+pub fn Game.serve(edit self, marks: [Mark]) {
   // A tablet is refused only if it breaks a rule, and it serves exactly when she reads it right.
-  claim succeeds
-    == ((old self).customer() is some(waiting) and is_fit_for(waiting, old self, marks))
-  claim if fails Refusal(refusal) { is_true_reason(refusal, old self, marks) }
-  claim if succeeds and (old self).customer() is some(waiting) {
-    result
-      == (read_aloud((old self).past(), marks) is :understood(reading)
-        and reading.word == waiting.wants)
+  claim if (old self).customer() is some(waiting) and is_fit_for(waiting, old self, marks) {
+    if read_aloud((old self).past(), marks) is :understood(reading)
+        and reading.word == waiting.wants {
+      succeeds
+    } else {
+      fails Setback(:misread(meant)) and meant == waiting.wants
+    }
+  } else {
+    fails Setback(:refused(refusal)) and is_true_reason(refusal, old self, marks)
   }
 
   // A tablet that's refused or misread changes nothing, so it teaches her nothing.
-  claim if fails or not result { self == old self }
-  claim if succeeds and result {
+  claim if fails { self == old self }
+  claim if succeeds {
     (old self).customer() is some(waiting) and adds_tablet(old self, self, marks, waiting.wants)
   }
 
   // The next customer comes, and the new tablet is on record as the last one's.
-  claim if succeeds and result {
+  claim if succeeds {
     @served() == (old self).served() + 1
       and @customer_of((old self).past().size) == (old self).customer()
       and keeps_occasions(old self, self)
@@ -166,35 +184,29 @@ pub fn Game.serve(edit self, marks: [Mark]) -> Bool {
 
   claim never panics except ["deep recursion"]
 
-  customer = @customer() else fail Refusal.no_customer
+  customer = @customer() else fail Setback.refused(:no_customer)
   @check_signs_and_lessons(marks)
   if customer.needs_letters { @check_only_letters(marks) }
-  if not @shelf.keep(marks, customer.wants) { return false }
+  if not @shelf.keep(marks, customer.wants) { fail Setback.misread(customer.wants) }
   @receipts.push(@past().size - 1)
-  true
 }
 
-pub type Practice = shelved | nothing_new | misread
-
 // Writes any word, for no customer. The tablet is kept only if it teaches her something.
-pub fn Game.practice(edit self, marks: [Mark], word: Word) -> Practice {
-  claim succeeds == is_writable(old self, marks)
-  claim if fails Refusal(refusal) { is_true_reason(refusal, old self, marks) }
-  claim if succeeds {
-    if read_aloud((old self).past(), marks) is :understood(reading) and reading.word == word {
-      result
-        == if any value in reading.values { teaches((old self).past(), value, word) } {
-          :shelved
-        } else {
-          :nothing_new
-        }
+pub fn Game.practice(edit self, marks: [Mark], word: Word) {
+  claim if not is_writable(old self, marks) {
+    fails Setback(:refused(refusal)) and is_true_reason(refusal, old self, marks)
+  } else if read_aloud((old self).past(), marks) is :understood(reading) and reading.word == word {
+    if any value in reading.values { teaches((old self).past(), value, word) } {
+      succeeds
     } else {
-      result == :misread
+      fails Setback(:nothing_new)
     }
+  } else {
+    fails Setback(:misread(meant)) and meant == word
   }
 
-  claim if fails or result != :shelved { self == old self }
-  claim if succeeds and result == :shelved { adds_tablet(old self, self, marks, word) }
+  claim if fails { self == old self }
+  claim if succeeds { adds_tablet(old self, self, marks, word) }
 
   // Practice serves nobody, and is on record as nobody's.
   claim @served() == (old self).served()
@@ -204,22 +216,23 @@ pub fn Game.practice(edit self, marks: [Mark], word: Word) -> Practice {
   claim never panics except ["deep recursion"]
 
   @check_signs_and_lessons(marks)
-  :understood(reading) = read_aloud(@past(), marks) else return :misread
-  if reading.word != word { return :misread }
-  if not reading.values.any(value => is_progress(@past(), value, word)) { return :nothing_new }
-  if @shelf.keep(marks, word) { :shelved } else { panic("she read the same marks differently") }
+  :understood(reading) = read_aloud(@past(), marks) else fail Setback.misread(word)
+  if reading.word != word { fail Setback.misread(word) }
+  if not reading.values.any(value => is_progress(@past(), value, word)) { fail Setback.nothing_new }
+  if not @shelf.keep(marks, word) { panic("she read the same marks differently") }
 }
 
-// Makes the move, and returns whether its tablet went on the shelf.
-pub fn Game.play(edit self, move: Move) -> Bool {
+// Puts the move's tablet on the shelf, or else fails with a Setback.
+pub fn Game.play(edit self, move: Move) {
   match move {
-    :write(marks) => @serve(marks) catch _ { false }
-    :practice(word, marks) => (@practice(marks, word) == :shelved) catch _ { false }
+    :write(marks) => @serve(marks)
+    :practice(word, marks) => @practice(marks, word)
   }
 }
 
 // Tries the move on a copy of the game.
 pub fn Game.accepts(self, move: Move) -> Bool {
   var trial = copy self
-  trial.play(move)
+  trial.play(move) catch _ { return false }
+  true
 }
