@@ -72,7 +72,7 @@ pub fn game_of(lines: [Str]) -> Game {
 // The game's own answer to a line, with no file in play.
 pub fn answer_to(edit game: Game, line: Str) -> Text {
   match session.respond(edit game, line) {
-    :say(text) => text
+    :say(text) | :changed(text) => text
     :quit => session.leave(game)
     :save(_) => panic("saving takes a sitting")
   }

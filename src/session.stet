@@ -12,13 +12,20 @@ import ./spelling
 
 // What comes of a line. Saving and leaving depend on the game's file, so they're left to the
 // caller.
-pub type Response = say(Text) | save(Text?) | quit
+pub type Response =
+  | say(Text)
+  | changed(Text)  // A tablet was shelved or discarded, so there's something to save.
+  | save(Text?)
+  | quit
 
 data NoSuchTablet { number: Int }
 
-fn play(edit game: Game, move: Move) -> Text {
-  game.play(move) catch setback { return explanations.unshelved(game, move.marks(), setback) }
-  narration.shelving(game)
+fn play(edit game: Game, move: Move) -> Response {
+  game.play(move) catch setback {
+    return :say(explanations.unshelved(game, move.marks(), setback))
+  }
+
+  :changed(narration.shelving(game))
 }
 
 // Where on the shelf the tablet is that the player knows by this number.
@@ -27,9 +34,9 @@ fn place_of(game: Game, number: Int) -> Int {
   number - 1
 }
 
-fn discard(edit game: Game, at: Int) -> Text {
-  game.discard(at) catch reason { return explanations.tablet_stays(at, reason) }
-  narration.discarding(at)
+fn discard(edit game: Game, at: Int) -> Response {
+  game.discard(at) catch reason { return :say(explanations.tablet_stays(at, reason)) }
+  :changed(narration.discarding(at))
 }
 
 fn ask(game: Game) -> Text {
@@ -47,14 +54,14 @@ pub fn leave(game: Game, last_note: Str = "") -> Text {
 
 fn carry_out(edit game: Game, command: Command) -> Response {
   :say(match command {
-    :play(move) => play(edit game, move)
+    :play(move) => return play(edit game, move)
     :ask => ask(game)
     :look => narration.look(game)
     :signs => reference.sign_list(game)
     :words => reference.vocabulary()
     :tablets => archive.catalog(game)
     :reread(number) => archive.reread(game, place_of(game, number))
-    :discard(number) => discard(edit game, place_of(game, number))
+    :discard(number) => return discard(edit game, place_of(game, number))
     :script => biography.script(game)
     :story(sign) => {
       if not game.signs().has(sign) { fail Refusal.not_drawn_yet(sign) }
@@ -68,9 +75,12 @@ fn carry_out(edit game: Game, command: Command) -> Response {
 }
 
 pub fn respond(edit game: Game, line: [u8]) -> Response {
+  claim (result is :changed(_)) == (game != old game)
+
   // Unless the line is a discard, the old tablets stay as they were, and at most one is added.
   claim if commands.parse(line) returns :discard(number) {
-    result is :say(_) and (game == old game or drops_practice(old game, game, number - 1))
+    result is :say(_) | :changed(_)
+      and (game == old game or drops_practice(old game, game, number - 1))
   } else {
     (old game).past().is_prefix_of(game.past())
       and (game == old game or game.past().size == (old game).past().size + 1)

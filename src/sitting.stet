@@ -94,10 +94,10 @@ pub fn Sitting.respond(edit self, line: [u8]) -> Reply {
   claim if result.is_last or @is_warned { last session.respond returned :quit }
 
   was_warned = replace(edit @is_warned, false)
-  shelved = @game.past().size
   match session.respond(edit @game, line) {
-    :say(text) => {
-      if @game.past().size != shelved and edit @file is some(file) {
+    :say(text) => Reply { text }
+    :changed(text) => {
+      if edit @file is some(file) {
         file.save(@game) catch _ { return Reply { text: text + not_saved(file.name) } }
       }
 
