@@ -3,6 +3,7 @@ import ./commands
 import ./conventions { Mark, Reading, Tablet }
 import ./game { Game }
 import ./language { Word }
+import ./notices
 import ./session
 import ./signs { Role, Sign, Value }
 
@@ -73,7 +74,7 @@ pub fn game_of(lines: [Str]) -> Game {
 pub fn answer_to(edit game: Game, line: Str) -> Text {
   match session.respond(edit game, line) {
     :say(text) | :changed(text) => text
-    :quit => session.leave(game)
+    :quit => notices.last_words(game, :unsaved, :quit)
     :save(_) => panic("saving takes a sitting")
   }
 }

@@ -35,7 +35,7 @@ fn play(take sitting: Sitting) {
     if reply.is_last { return }
   }
 
-  io.write_stdout(sitting.leave())
+  io.write_stdout(sitting.end_input())
 }
 
 fn report_unopened(file: cli.File, reason: Str) -> u8 {

@@ -46,12 +46,6 @@ fn ask(game: Game) -> Text {
   narration.suggestion(advice.advise(game) else fail Refusal.no_customer)
 }
 
-// A player who leaves before the ending still gets to see their letters.
-pub fn leave(game: Game, last_note: Str = "") -> Text {
-  is_unseen = game.customer() is not none and not biography.alphabet(game.past()).is_empty()
-  "{if is_unseen { "{biography.script(game)}\n" } else { "" }}{last_note}You put down the reed.\n"
-}
-
 fn carry_out(edit game: Game, command: Command) -> Response {
   :say(match command {
     :play(move) => return play(edit game, move)

@@ -6,13 +6,20 @@ import system
 import ./game { Game }
 import ./shelf_text
 
+pub type SaveStatus =
+  | saved(Game)
+  // A change failed to be saved. This lasts until a save works, even if the change is undone.
+  | behind
+
 pub type ShelfFile {
   pub readonly name: Text,  // This is as the player gave it.
-  // This is none from when a change fails to be saved until a save works.
-  pub readonly saved: Game?,
+  pub readonly status: SaveStatus,
   path: Path,
   seen: Snapshot,  // What this sitting last read from the file, or wrote to it.
 }
+
+// Whether every change that led to this game was saved. This doesn't look at the file.
+pub fn ShelfFile.has_saved(self, game: Game) -> Bool { @status is :saved(saved) and saved == game }
 
 // If a second window creates the file first, that one stays.
 fn create_if_missing(path: Path) {
@@ -33,7 +40,7 @@ pub fn open(name: Str, path: Path) -> (ShelfFile, Game) {
   create_if_missing(path)
   bytes = io.read(path)
   game = shelf_text.decode(bytes.utf8_lossy())
-  (ShelfFile { name, saved: game, path, seen: Snapshot { bytes } }, game)
+  (ShelfFile { name, status: :saved(game), path, seen: Snapshot { bytes } }, game)
 }
 
 // Writes the game to a new file. Fails with `invalid` if the name isn't UTF-8 or holds U+FFFD, and
@@ -41,7 +48,7 @@ pub fn open(name: Str, path: Path) -> (ShelfFile, Game) {
 pub fn create(name: Str, game: Game) -> ShelfFile {
   claim never uses files except [files.read, io.save_new]
   claim if succeeds {
-    result.saved == game
+    result.status == :saved(game)
       and any io.save_new(_, written, _) returned _ { written == shelf_text.encode(game).bytes }
   }
 
@@ -55,7 +62,7 @@ pub fn create(name: Str, game: Game) -> ShelfFile {
   if io.exists(path) { fail io.error(path, :exists) }
   bytes = shelf_text.encode(game).into_bytes()
   io.save_new(path, bytes)
-  ShelfFile { name, saved: game, path, seen: Snapshot { bytes } }
+  ShelfFile { name, status: :saved(game), path, seen: Snapshot { bytes } }
 }
 
 // Whether an ordinary file is there, with just these bytes. Reading a pipe could wait forever.
@@ -93,9 +100,13 @@ pub fn ShelfFile.save(edit self, game: Game) {
   }
 
   claim if succeeds { Snapshot.replace_if_unchanged returned _ }
-  claim if succeeds or old @saved == game { @saved == game } else { @saved is none }
+  claim if succeeds or old @status == :saved(game) {
+    @status == :saved(game)
+  } else {
+    @status == :behind
+  }
 
-  if @saved != game { @saved = none }
+  if not @has_saved(game) { @status = :behind }
   bytes = shelf_text.encode(game).into_bytes()
   @seen.replace_if_unchanged(ordinary_target(@path), bytes) catch e {
     // The last sync can fail with the new bytes already in place. They're still our own, so they
@@ -105,5 +116,5 @@ pub fn ShelfFile.save(edit self, game: Game) {
   }
 
   @seen = Snapshot { bytes }
-  @saved = game
+  @status = :saved(game)
 }

@@ -158,7 +158,7 @@ test "a shelf isn't said to be kept until its last tablet is saved" {
   _ = sitting.answer("ox")
   expect sitting.answer("save") == complaint
   Fs.free_bytes = 1_000_000
-  expect sitting.leave() == unsaved_goodbye
+  expect sitting.end_input() == unsaved_goodbye
   expect sitting.respond("quit") == Reply { text: warning }
   _ = sitting.answer(each("save", "fish=ka star=ni"))
   expect sitting.respond("quit") == last_reply(goodbye("mine"))
@@ -185,7 +185,7 @@ test "leaving looks at the file again, and doesn't write to it" {
   if each(false, true) { sitting = sit_down() }
   spoil(each(Mishap.all))
   before = copy Fs.files
-  expect sitting.leave() == unsaved_goodbye
+  expect sitting.end_input() == unsaved_goodbye
   expect sitting.respond("quit") == Reply { text: warning }
   expect sitting.respond("quit") == last_reply(plain_goodbye)
   expect Fs.files == before
@@ -194,7 +194,8 @@ test "leaving looks at the file again, and doesn't write to it" {
 test "an empty shelf whose file was spoiled has nothing to lose, but isn't said to be kept" {
   var sitting = sit_down()
   spoil(each(Mishap.all))
-  expect sitting.leave() == plain_goodbye and sitting.respond("quit") == last_reply(plain_goodbye)
+  expect sitting.end_input() == plain_goodbye
+    and sitting.respond("quit") == last_reply(plain_goodbye)
 }
 
 test "a shelf whose file was removed is kept again under a new name, or if the file comes back" {
@@ -264,7 +265,8 @@ test "after a discard fails to be saved, even an empty shelf is unsaved until a 
   Fs.free_bytes = 1_000_000
   expect sitting.answer("discard 1") == "There's no tablet 1 on the shelf.\n"
   expect io.read_text("mine") == "{heading}{seed}\n"
-  expect sitting.leave() == unsaved_goodbye and sitting.respond("quit") == Reply { text: warning }
+  expect sitting.end_input() == unsaved_goodbye
+    and sitting.respond("quit") == Reply { text: warning }
   _ = sitting.answer(each("save", "ox"))
   expect not io.read_text("mine").contains(seed)
     and sitting.respond("quit") == last_reply(goodbye("mine"))
